@@ -1,0 +1,108 @@
+// How dances and tastes pass from parents to chicks.
+//
+// Both sexes carry a dance and a taste, though each shows only one of them. So a chick of a
+// well-liked male gets his dance along with the taste that chose it, and the two spread together.
+import json { Json }
+import random { Rng }
+import ./steps { Dance, Step, longest_dance }
+import ./taste { Phrase, Taste, longest_phrase }
+
+// How often a phrase changes as it's handed down.
+const whim_chance = 0.09
+
+pub data Genes { dance: Dance, taste: Taste }
+
+// How a son's dance differs from his father's.
+pub table Twist | label: Str                  | weight: F64 {
+  copied        | "the same dance"            | 3.0
+  repeated      | "a phrase repeated"         | 5.0
+  spliced       | "spliced with her father’s" | 2.0
+  slipped       | "a step changed"            | 1.5
+  shortened     | "a step dropped"            | 1.0
+}
+
+pub Genes is Json
+pub Twist is Json
+
+// The twist is `:copied` exactly when the dance comes out as the father's.
+pub fn inherit_dance(father: Genes, mother: Genes, edit rng: Rng) -> (Dance, Twist) {
+  claim (result.1 == :copied) == (result.0 == father.dance)
+
+  twist =
+    Twist.all[rng.weighted(Twist.all.map(kind => kind.weight)) else panic("no twist has a weight")]
+  at = rng.below(father.dance.size)
+  dance = match twist {
+    :copied => father.dance
+    :repeated => repeat_some_phrase(father.dance, edit rng)
+    :spliced => splice(father.dance, at + 1, mother.dance, rng.below(mother.dance.size))
+    :slipped => change_step(father.dance, at, any_step(edit rng))
+    :shortened => drop_step(father.dance, at)
+  }
+
+  (dance, if dance == father.dance { :copied } else { twist })
+}
+
+fn repeat_some_phrase(dance: Dance, edit rng: Rng) -> Dance {
+  size = rng.between(2, min(dance.size, 6))
+  from = rng.between(0, dance.size - size)
+  repeat_phrase(dance, from, from + size)
+}
+
+// The steps in `from..to` are danced twice over.
+fn repeat_phrase(dance: Dance, from: Int, to: Int) -> Dance {
+  (dance[..to] + dance[from..]).first_items(longest_dance)
+}
+
+// The first `cut` steps of one dance, and then the other from the step at `resume`.
+fn splice(opening: Dance, cut: Int, ending: Dance, resume: Int) -> Dance {
+  (opening[..cut] + ending[resume..]).first_items(longest_dance)
+}
+
+fn change_step(steps: [Step], at: Int, step: Step) -> List<Step> {
+  steps[..at] + [step] + steps[at + 1..]
+}
+
+// Neither a dance nor a phrase can have fewer than two steps.
+fn drop_step(steps: [Step], at: Int) -> List<Step> {
+  if steps.size <= 2 { steps } else { steps[..at] + steps[at + 1..] }
+}
+
+// A chick gets one of each parent's two phrases.
+pub fn inherit_taste(father: Genes, mother: Genes, edit rng: Rng) -> Taste {
+  Taste {
+    from_mother: hand_down(mother.taste, edit rng),
+    from_father: hand_down(father.taste, edit rng),
+  }
+}
+
+fn hand_down(taste: Taste, edit rng: Rng) -> Phrase {
+  phrase = if rng.chance(0.5) { taste.from_mother } else { taste.from_father }
+  if not rng.chance(whim_chance) { return phrase }
+
+  at = rng.below(phrase.size)
+  if rng.chance(0.6) {
+    change_step(phrase, at, any_step(edit rng))
+  } else if phrase.size < longest_phrase {
+    phrase + [any_step(edit rng)]
+  } else {
+    drop_step(phrase, at)
+  }
+}
+
+// The first flock has short dances, and tastes that have nothing to do with them.
+pub fn wild_genes(edit rng: Rng) -> Genes {
+  dance = any_steps(4, 6, edit rng)
+  taste = Taste {
+    from_mother: any_steps(2, 2, edit rng),
+    from_father: any_steps(2, longest_phrase, edit rng),
+  }
+
+  Genes { dance, taste }
+}
+
+fn any_steps(fewest: Int, most: Int, edit rng: Rng) -> List<Step> {
+  count = rng.between(fewest, most)
+  List.filled_by(count, _ => any_step(edit rng))
+}
+
+fn any_step(edit rng: Rng) -> Step { Step.all[rng.below(Step.all.size)] }
