@@ -1,4 +1,7 @@
-import ./steps { Step }
+import ./animals { Female, Male }
+import ./ground { Ground }
+import ./heredity { Genes }
+import ./steps { Step, Surface }
 import ./taste { Taste }
 
 // Reads steps from their first letters, so that "sbh" is a scrape, a bow and a hop.
@@ -13,4 +16,27 @@ pub fn spell(letters: Str) -> List<Step> {
 
 pub fn liking(first: Str, second: Str) -> Taste {
   Taste { from_mother: spell(first), from_father: spell(second) }
+}
+
+// A flock whose first spring is easy to work out by hand. Unfed, a male dances five steps on earth.
+pub fn sample_ground() -> Ground {
+  males: List<Male> = [
+    male("Ash", "sbsbsbsb"), male("Basalt", "hhh"), male("Cinder", "bbs"),
+    male("Dash", "hhhhhhhhhhhh"), male("Ember", "sbhsb"), male("Flint", "ssss"),
+    male("Gravel", "bh"), male("Hob", "bbbbb"),
+  ]
+  females: List<Female> = [
+    female("Alder", "hh", "hhh"), female("Briar", "sb", "bs"), female("Cycad", "bb", "ss"),
+    female("Dewy", "hh", "bh"), female("Elm", "bb", "bbs"), female("Fern", "sbh", "hh"),
+    female("Ginkgo", "sbs", "ss"), female("Hazel", "hh", "hh"),
+  ]
+  Ground(males, females, List.filled(5, Surface.earth))
+}
+
+fn male(name: Str, dance: Str) -> Male {
+  Male { name, genes: Genes { dance: spell(dance), taste: liking("sh", "sh") } }
+}
+
+fn female(name: Str, first: Str, second: Str) -> Female {
+  Female { name, genes: Genes { dance: spell("hshs"), taste: liking(first, second) } }
 }

@@ -1,0 +1,61 @@
+// The members of the flock.
+import json { Json }
+import ./heredity { Genes, Twist }
+import ./patches { Place, flock_size }
+
+pub const unfed_energy = 10
+pub const energy_per_berry = 8
+
+// The most berries that one animal will eat.
+pub const male_appetite = 8
+pub const female_appetite = 3
+
+pub type MaleMeal = Int where 0 <= it <= male_appetite
+pub type FemaleMeal = Int where 0 <= it <= female_appetite
+
+pub data Parents { mother: Text, father: Text }
+
+// The first flock wandered in from the wild, so its parents aren't known.
+pub data Male {
+  name: Text,
+  genes: Genes,
+  parents: Parents? = none,
+  twist: Twist = :copied,
+  berries: MaleMeal = 0,
+}
+
+pub data Female { name: Text, genes: Genes, parents: Parents? = none, berries: FemaleMeal = 0 }
+
+pub Male is Json
+pub Female is Json
+
+// Picks out one animal of this year's flock.
+pub type Who = male(Place) | female(Place)
+
+pub fn Male.energy(self) -> Int { unfed_energy + energy_per_berry * @berries }
+
+const male_names: List<Text> = """
+  Ash Basalt Cinder Dash Ember Flint Gravel Hob Ingot Jasper Knuckle Loam Marl Nugget Onyx Pumice
+  Quill Rumble Shale Tuff Umber Vim Wattle Yip Zinc Agate Boulder Chert Dune Flurry Gabbro Hubbub
+  Jig Kip Lark Mica Nimbus Ochre Pyrite Quartz Ruffle Strut Tango Vesper Whirl Zigzag Bolero
+  """.words()
+  .list()
+  .map(word => word.utf8_lossy())
+
+const female_names: List<Text> = """
+  Alder Briar Cycad Dewy Elm Fern Ginkgo Hazel Iris Juniper Kelp Laurel Myrtle Nettle Olive Poppy
+  Quince Reed Sedge Tansy Una Violet Willow Yarrow Zinnia Amber Bracken Clover Dahlia Fennel Gorse
+  Heather Ivy Jonquil Lotus Mallow Nutmeg Orchid Pepper Rowan Sorrel Thistle Vetch
+  """.words()
+  .list()
+  .map(word => word.utf8_lossy())
+
+// Names are given out in turn, so no two animals in a flock share one.
+pub fn male_name(year: Int, place: Place) -> Text { name_from(male_names, year, place) }
+pub fn female_name(year: Int, place: Place) -> Text { name_from(female_names, year, place) }
+
+fn name_from(names: [Text], year: Int, place: Place) -> Text {
+  names[((year - 1) * flock_size + place) % names.size]
+}
+
+expect Set.of(male_names + female_names).size == male_names.size + female_names.size

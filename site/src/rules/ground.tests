@@ -1,0 +1,40 @@
+import ./helpers { sample_ground }
+
+test "an animal stops eating when it's full, and the flock when the basket is empty" {
+  var ground = sample_ground()
+  for who in [Who.male(0), :female(2), :male(7), :male(1)] {
+    for _ in 0..10 { ground.feed(who) }
+  }
+
+  expect ground.males.map(male => male.berries) == [8, 1, 0, 0, 0, 0, 0, 8]
+  expect ground.females.map(female => female.berries) == [0, 0, 3, 0, 0, 0, 0, 0]
+  expect ground.berries_left() == 0
+  ground.take_back(:female(2))
+  ground.take_back(:female(3))
+  expect ground.berries_left() == 1
+}
+
+test "feeding the dancers gives each just enough to finish" {
+  var ground = sample_ground()
+  ground.feed_dancers()
+  expect ground.males.map(male => male.berries) == [1, 0, 0, 2, 0, 0, 0, 0]
+}
+
+test "when berries are short, the dancers who need them take turns" {
+  var ground = sample_ground()
+  ground.swap_males(0, 3)
+  ground.resurface(:mound, :sand)
+  for berry in 0..17 { ground.feed(:female(berry % 8)) }
+  ground.feed_dancers()
+  expect ground.males.map(male => male.berries) == [2, 0, 0, 1, 0, 0, 0, 0]
+}
+
+test "a male takes his berries with him, and leaves the surface behind" {
+  var ground = sample_ground()
+  ground.feed(:male(3))
+  ground.resurface(:west_nook, :moss)
+  ground.move_male(3, 0)
+  expect ground.males[..5].map(male => male.name) == ["Dash", "Ash", "Basalt", "Cinder", "Ember"]
+  expect ground.rehearse(:mound).energy == 18 and ground.rehearse(:mound).surface == :earth
+  expect ground.rehearse(:west_nook).energy == 10 and ground.rehearse(:west_nook).surface == :moss
+}
