@@ -1,4 +1,5 @@
 // A male's turn on a patch, and the track that it leaves.
+import json { Json }
 import ./steps { Dance, Step, Surface, cost, effort }
 
 // These claims hold for every Performance, whether it was just danced or read back from a save.
@@ -17,6 +18,8 @@ pub type Performance {
   claim if @track.size < @dance.size {
     effort(@surface, @track) + cost(@surface, @dance[@track.size]) > @energy
   }
+
+pub Performance is Json
 
 pub fn perform(name: Str, dance: Dance, energy: Size, surface: Surface) -> Performance {
   claim result.name == name and result.dance == dance

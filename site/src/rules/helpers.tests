@@ -1,4 +1,5 @@
 import ./animals { Female, Male }
+import ./game { Game }
 import ./ground { Ground }
 import ./heredity { Genes }
 import ./steps { Step, Surface }
@@ -39,4 +40,10 @@ fn male(name: Str, dance: Str) -> Male {
 
 fn female(name: Str, first: Str, second: Str) -> Female {
   Female { name, genes: Genes { dance: spell("hshs"), taste: liking(first, second) } }
+}
+
+pub fn sample_game() -> Game {
+  var game = Game(1)
+  game.ground = sample_ground()
+  game
 }

@@ -1,0 +1,29 @@
+// All that's saved: this year's ground, and the stack of springs under it.
+import json { Json }
+import random
+import ./ground { Ground }
+import ./nesting { first_flock, next_flock }
+import ./spring { Spring, is_record_of }
+
+pub type Game { pub readonly seed: u32, pub ground: Ground, pub readonly springs: List<Spring> }
+
+pub Game is Json
+
+pub fn Game.new(seed: u32) -> Game {
+  var rng = random.new(seed)
+  Game { seed, ground: first_flock(edit rng), springs: [] }
+}
+
+pub fn Game.year(self) -> Int { @springs.size + 1 }
+
+pub fn Game.hold_spring(edit self) {
+  // The stack gains a true record of this spring, and no earlier year is lost or changed.
+  claim @springs.size == old @springs.size + 1
+  claim is_record_of(@springs[old @springs.size], old @ground)
+  claim every at, spring in old @springs { identical(@springs[at], spring) }
+
+  spring = Spring.held_on(@ground)
+  var rng = random.stream(@seed, @year())
+  @ground = next_flock(@ground, spring, @year() + 1, edit rng)
+  @springs.push(spring)
+}

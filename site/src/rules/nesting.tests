@@ -1,0 +1,55 @@
+import ./helpers { sample_ground }
+
+test "with no berries, each female has one nest" {
+  ground = sample_ground()
+  expect mothers(ground, Spring.held_on(ground)).sorted() == [0, 1, 2, 3, 4, 5, 6, 7]
+}
+
+test "a fed female takes nests from the least impressed" {
+  var ground = sample_ground()
+  ground.feed(:female(7))
+  ground.feed(:female(7))
+
+  // The others scored their mates 17, 8, 0, 4, 5, 3 and 6.
+  expect mothers(ground, Spring.held_on(ground)) == [7, 7, 7, 0, 1, 6, 4, 3]
+}
+
+test "every chick has the dance of the male whom its mother chose" (seed: u32) {
+  ground = sample_ground()
+  var rng = random.new(seed)
+  next = next_flock(ground, Spring.held_on(ground), 2, edit rng)
+  matches: List<Text> = [
+    "Alder Dash", "Briar Ash", "Cycad Basalt", "Dewy Basalt", "Elm Cinder", "Fern Ember",
+    "Ginkgo Ash", "Hazel Cinder",
+  ]
+  expect next.males.map(son => couple(son.parents)).sorted() == matches
+  expect next.females.map(daughter => couple(daughter.parents)).sorted() == matches
+  for son in next.males {
+    expect (son.genes.dance == father_in(ground, son.parents).genes.dance) == (son.twist == :copied)
+  }
+
+  for daughter in next.females {
+    expect daughter.genes.dance == father_in(ground, daughter.parents).genes.dance
+  }
+}
+
+test "nine daughters in ten like a phrase of their own mother's, and one that their father carried" {
+  ground = sample_ground()
+  var rng = random.new(1), like_mother = 0, like_father = 0
+  for _ in 0..125 {
+    for daughter in next_flock(ground, Spring.held_on(ground), 2, edit rng).females {
+      mother = ground.females.first_where(female => female.name == daughter.parents?.mother)
+        else panic("she has no mother")
+      if mother.genes.taste.phrases().has(daughter.genes.taste.from_mother) { like_mother += 1 }
+      if daughter.genes.taste.from_father == [:scrape, :hop] { like_father += 1 }
+    }
+  }
+
+  expect 900 < like_mother < 960 and 900 < like_father < 960
+}
+
+fn couple(parents: Parents?) -> Text { parents.map(pair => "{pair.mother} {pair.father}") else "" }
+
+fn father_in(ground: Ground, parents: Parents?) -> Male {
+  ground.males.first_where(male => male.name == parents?.father) else panic("it has no father")
+}

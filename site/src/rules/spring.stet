@@ -1,0 +1,56 @@
+// The record of one spring: what each male danced, and whom each female chose.
+import json { Json }
+import ./choosing { Program, Verdict, choose, is_her_best }
+import ./dancing { Performance }
+import ./ground { Ground }
+import ./patches { Patch, flock_size, lookout_at, patch_count }
+
+// One verdict for each female, in the order of their places.
+type Verdicts = List<Verdict> where it.size == flock_size
+
+pub type Spring { pub readonly program: Program, pub readonly verdicts: Verdicts }
+  // Every female chose a dance that she watched, and watched none that she scored higher.
+  claim every verdict in @verdicts {
+    is_her_best(verdict.taste, verdict.lookout, @program, verdict.choice)
+  }
+
+pub Spring is Json
+
+pub fn Spring.held_on(ground: Ground) -> Spring {
+  claim is_record_of(result, ground)
+
+  program: Program = List.filled_by(patch_count, place => ground.rehearse(Patch.all[place]))
+  verdicts = List.filled_by(flock_size, place => {
+    female = ground.females[place]
+    (taste, lookout) = (female.genes.taste, lookout_at(place))
+    Verdict { name: female.name, taste, lookout, choice: choose(taste, lookout, program) }
+  })
+
+  Spring { program, verdicts }
+}
+
+// Each track belongs to the male who stood on that patch, with the food and the surface that he
+// had. Each female judged by her own taste, from where she stood.
+pub spec fn is_record_of(spring: Spring, ground: Ground) -> Bool {
+  males_match = every place, performance in spring.program {
+    performance.name == ground.males[place].name
+      and performance.dance == ground.males[place].genes.dance
+      and performance.energy == ground.males[place].energy()
+      and performance.surface == ground.surfaces[place]
+  }
+
+  females_match = every place, verdict in spring.verdicts {
+    verdict.name == ground.females[place].name
+      and verdict.taste == ground.females[place].genes.taste
+      and verdict.lookout == lookout_at(place)
+  }
+
+  males_match and females_match
+}
+
+pub fn Spring.dancer_on(self, patch: Patch) -> read Performance { @program[Int(patch)] }
+
+// The names of the females who chose this patch's dancer.
+pub fn Spring.admirers(self, patch: Patch) -> List<Text> {
+  @verdicts.filter(verdict => verdict.choice == patch).map(verdict => verdict.name)
+}
