@@ -2,6 +2,7 @@ import ./animals { Female, Male }
 import ./game { Game }
 import ./ground { Ground }
 import ./heredity { Genes }
+import ./spring { Spring }
 import ./steps { Step, Surface }
 import ./taste { Taste }
 
@@ -46,4 +47,16 @@ pub fn sample_game() -> Game {
   var game = Game(1)
   game.ground = sample_ground()
   game
+}
+
+// A spring in which five well-fed males attempt these dances.
+pub fn spring_of(dances: [Text]) -> Spring {
+  sample = sample_ground()
+  var ground = Ground(
+    List.filled_by(8, place => male("Ash", dances[place % 5])),
+    sample.females,
+    sample.surfaces,
+  )
+  ground.feed_dancers()
+  Spring.held_on(ground)
 }
