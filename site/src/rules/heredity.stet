@@ -18,7 +18,7 @@ pub table Twist | label: Str                  | weight: F64 {
   repeated      | "a phrase repeated"         | 5.0
   spliced       | "spliced with her father’s" | 2.0
   slipped       | "a step changed"            | 1.5
-  shortened     | "a step dropped"            | 1.0
+  shortened     | "a part forgotten"          | 1.0
 }
 
 pub Genes is Json
@@ -30,27 +30,33 @@ pub fn inherit_dance(father: Genes, mother: Genes, edit rng: Rng) -> (Dance, Twi
 
   twist =
     Twist.all[rng.weighted(Twist.all.map(kind => kind.weight)) else panic("no twist has a weight")]
-  at = rng.below(father.dance.size)
+  at = early_position(father.dance.size, edit rng)
   dance = match twist {
     :copied => father.dance
     :repeated => repeat_some_phrase(father.dance, edit rng)
     :spliced => splice(father.dance, at + 1, mother.dance, rng.below(mother.dance.size))
     :slipped => change_step(father.dance, at, any_step(edit rng))
-    :shortened => drop_step(father.dance, at)
+    :shortened => drop_steps(father.dance, at, rng.between(1, 1 + father.dance.size / 4))
   }
 
   (dance, if dance == father.dance { :copied } else { twist })
 }
 
-fn repeat_some_phrase(dance: Dance, edit rng: Rng) -> Dance {
-  size = rng.between(2, min(dance.size, 6))
-  from = rng.between(0, dance.size - size)
-  repeat_phrase(dance, from, from + size)
+// Changes lean toward the start of a dance, since a tired male never shows off the end of his.
+fn early_position(size: Int, edit rng: Rng) -> Int {
+  one = rng.below(size)
+  min(one, rng.below(size))
 }
 
-// The steps in `from..to` are danced twice over.
-fn repeat_phrase(dance: Dance, from: Int, to: Int) -> Dance {
-  (dance[..to] + dance[from..]).first_items(longest_dance)
+fn repeat_some_phrase(dance: Dance, edit rng: Rng) -> Dance {
+  size = min(dance.size, [2, 2, 3, 3, 3, 4][rng.below(6)])
+  from = early_position(dance.size - size + 1, edit rng)
+  repeat_phrase(dance, from, from + size, rng.between(1, 1 + dance.size / 16))
+}
+
+// The steps in `from..to` are danced again, `encores` times.
+fn repeat_phrase(dance: Dance, from: Int, to: Int, encores: Int) -> Dance {
+  (dance[..to] + dance[from..to].repeat(encores) + dance[to..]).first_items(longest_dance)
 }
 
 // The first `cut` steps of one dance, and then the other from the step at `resume`.
@@ -63,8 +69,9 @@ fn change_step(steps: [Step], at: Int, step: Step) -> List<Step> {
 }
 
 // Neither a dance nor a phrase can have fewer than two steps.
-fn drop_step(steps: [Step], at: Int) -> List<Step> {
-  if steps.size <= 2 { steps } else { steps[..at] + steps[at + 1..] }
+fn drop_steps(steps: [Step], at: Int, count: Int) -> List<Step> {
+  kept = steps[..at] + steps[min(at + count, steps.size)..]
+  if kept.size < 2 { steps } else { kept }
 }
 
 // A chick gets one of each parent's two phrases.
@@ -85,7 +92,7 @@ fn hand_down(taste: Taste, edit rng: Rng) -> Phrase {
   } else if phrase.size < longest_phrase {
     phrase + [any_step(edit rng)]
   } else {
-    drop_step(phrase, at)
+    drop_steps(phrase, at, 1)
   }
 }
 

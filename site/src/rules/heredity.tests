@@ -1,14 +1,16 @@
 import ./helpers { liking, spell }
 
-expect repeat_phrase(spell("sbhs"), 1, 3) == spell("sbhbhs")
+expect repeat_phrase(spell("sbhs"), 1, 3, 1) == spell("sbhbhs")
+expect repeat_phrase(spell("sbhs"), 1, 3, 2) == spell("sbhbhbhs")
 expect splice(spell("ssbb"), 3, spell("hbhh"), 2) == spell("ssbhh")
 expect change_step(spell("sss"), 1, :hop) == spell("shs")
-expect drop_step(spell("sbh"), 1) == spell("sh")
-expect drop_step(spell("sb"), 1) == spell("sb")
+expect drop_steps(spell("sbh"), 1, 1) == spell("sh")
+expect drop_steps(spell("sbhs"), 2, 5) == spell("sb")
+expect drop_steps(spell("sb"), 1, 1) == spell("sb")
 
 test "a dance that grows past the limit loses its end" {
   dance = spell("sb" + "h".repeat(46))
-  expect repeat_phrase(dance, 0, 2) == spell("sbsb" + "h".repeat(44))
+  expect repeat_phrase(dance, 0, 2, 1) == spell("sbsb" + "h".repeat(44))
   expect splice(dance, 47, dance, 0) == spell("sb" + "h".repeat(45) + "s")
 }
 
@@ -23,7 +25,7 @@ test "a son's twist says what really happened to the dance" (seed: u32) {
     :repeated => dance.size > 6 and father.dance.ends_with(dance[kept..])
     :spliced => 0 < kept < dance.size and mother.dance.ends_with(dance[kept..])
     :slipped => dance[kept + 1..] == father.dance[kept + 1..]
-    :shortened => dance[kept..] == father.dance[kept + 1..]
+    :shortened => 4 <= dance.size <= 5 and father.dance.ends_with(dance[kept..])
   }
 }
 
