@@ -1,0 +1,11 @@
+// Paints one frame of all that moves or changes, over the landscape.
+import ../rules/patches { Patch }
+import ../scene/scene { Scene }
+import ./dinosaur { paint_dinosaur }
+import ./patch { paint_patch }
+import ./pen { Pen }
+
+pub fn paint_frame(pen: Pen, scene: Scene) {
+  for at, patch in Patch.all { paint_patch(pen, patch, scene.surfaces[at]) }
+  for actor in scene.actors.sorted_by(actor => actor.spot.y) { paint_dinosaur(pen, actor) }
+}

@@ -1,0 +1,58 @@
+// A description of one frame, which the painters draw without knowing the rules.
+import ../rules/animals { Who }
+import ../rules/ground { Ground }
+import ../rules/patches { Place, flock_size }
+import ../rules/steps { Step, Surface }
+import ../rules/taste { Taste }
+import ./geometry { Point }
+import ./layout
+import ./poses { Pose }
+
+const female_scale = 0.8
+
+pub data Actor {
+  who: Who,
+  name: Text,
+  plumes: List<Step>,  // A tail has a feather for each step of his dance, or of her phrases.
+  spot: Point,
+  faces_left: Bool,
+  pose: Pose,
+}
+
+pub data Scene { surfaces: List<Surface>, actors: List<Actor> }
+
+pub fn Actor.scale(self) -> F64 {
+  layout.scale_at(@spot) * (if @who is :female(_) { female_scale } else { 1.0 })
+}
+
+// The flock as it waits for the dancing to begin.
+pub fn waiting_scene(ground: Ground, time: F64) -> Scene {
+  males = List.filled_by(flock_size, place => {
+    standing_male(place, ground.males[place].name, ground.males[place].genes.dance, time)
+  })
+
+  females = List.filled_by(flock_size, place => {
+    standing_female(place, ground.females[place].name, ground.females[place].genes.taste, time)
+  })
+
+  Scene { surfaces: ground.surfaces, actors: males + females }
+}
+
+pub fn standing_male(place: Place, name: Str, dance: [Step], time: F64) -> Actor {
+  standing(:male(place), name, dance, layout.male_spot(place), time)
+}
+
+pub fn standing_female(place: Place, name: Str, taste: Taste, time: F64) -> Actor {
+  standing(
+    :female(place),
+    name,
+    taste.from_mother + taste.from_father,
+    layout.female_spot(place),
+    time,
+  )
+}
+
+fn standing(who: Who, name: Str, plumes: [Step], spot: Point, time: F64) -> Actor {
+  // Each animal's clock is offset by where it stands, so that they don't all blink at once.
+  Actor { who, name, plumes, spot, faces_left: spot.x > 630.0, pose: poses.idle(time + spot.x) }
+}
