@@ -4,10 +4,125 @@
 
 :root {
   --font-heading: "Iowan Old Style", "Palatino Linotype", Palatino, Georgia, serif;
+  --paper: light-dark(#fffaf0, #27221d);
 }
 
+body { background: light-dark(#f3ead8, #191613); }
+
 main {
-  max-width: 1560px;
+  /* The page is no wider than lets the ground and its buttons fit in the window. */
+  max-width: max(1040px, calc((100dvh - 165px) * 1200 / 780 + 486px));
   margin: 0 auto;
   padding: 0 20px 48px;
+}
+
+h1, h2, h3, p { margin: 0; }
+small { color: var(--muted-foreground); font-size: 12px; line-height: 1.35; }
+
+.masthead {
+  display: flex;
+  flex-wrap: wrap;
+  gap: 4px;
+  align-items: center;
+  padding: 12px 0;
+}
+
+.masthead hgroup { flex: 1 1 320px; gap: 0; }
+hgroup p { color: var(--muted-foreground); }
+
+/* The ground and its buttons. */
+
+.arena {
+  display: grid;
+  grid-template-columns: minmax(0, 1fr) 430px;
+  gap: 16px;
+}
+
+.field, .notebook {
+  overflow: hidden;
+  border-radius: 14px;
+  background: var(--paper);
+  box-shadow: 0 1px 3px #3b2a1430;
+}
+
+.plaque {
+  position: absolute;
+  top: 12px;
+  padding: 4px 14px;
+  border-radius: 10px;
+  background: #231a22cc;
+  color: #fffaf0;
+  pointer-events: none;
+}
+
+.year { left: 12px; font: 700 20px / 1.4 var(--font-heading); }
+
+.controls {
+  display: flex;
+  flex-wrap: wrap;
+  gap: 8px;
+  align-items: center;
+  min-height: 68px;
+  padding: 10px 16px;
+}
+
+.controls p { display: grid; flex: 1 1 200px; }
+.controls small { font-size: 13px; }
+
+.berries::before {
+  content: "";
+  display: inline-block;
+  width: 11px;
+  height: 11px;
+  margin-right: 4px;
+  border-radius: 50%;
+  background: radial-gradient(circle at 32% 30%, #ffd0dc 0 12%, #d12a5c 30%);
+}
+
+.unfed::before { filter: grayscale(1); opacity: 0.35; }
+
+/* The lists of animals. The notebook takes its height from the ground, and scrolls. */
+
+.notebook { display: flex; flex-direction: column; contain: size; }
+.notebook [role="tablist"] { flex: none; margin: 0; padding: 4px 14px 0; }
+.notebook [role="tabpanel"] { position: relative; margin: 0; padding: 0; overflow-y: auto; }
+
+.advice { padding: 8px 14px; color: var(--muted-foreground); font-size: 12px; }
+
+.animals { display: grid; gap: 0; margin: 0; padding: 0; list-style: none; }
+
+.animals > li {
+  display: flex;
+  gap: 2px;
+  margin: 0;
+  padding: 0 12px 0 14px;
+  border: 0;
+  border-top: 1px solid var(--border);
+  border-radius: 0;
+  background: var(--paper);
+}
+
+.animals > li:has(> button) { padding-left: 2px; }
+
+.animal { display: grid; flex: 1; gap: 3px; min-width: 0; padding: 6px 0; }
+.headline { display: flex; gap: 6px; align-items: center; min-height: 26px; }
+.headline h3 { font: 700 16px var(--font-heading); }
+.headline > small { flex: 1; }
+.tired { color: var(--primary-text); font-weight: 600; }
+
+.animal select {
+  width: 72px;
+  height: 26px;
+  min-height: 0;
+  padding: 0 0 0 8px;
+  font-size: 12px;
+}
+
+.feeder { display: flex; flex: none; gap: 5px; align-items: center; font-variant-numeric: tabular-nums; }
+.feeder button { width: 26px; height: 26px; min-height: 0; padding: 0; }
+
+@media (width < 940px) {
+  main { padding-inline: 8px; }
+  .arena { grid-template-columns: minmax(0, 1fr); }
+  .notebook { contain: none; }
 }

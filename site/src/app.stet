@@ -1,12 +1,24 @@
 import ./keeper
+import ./views/controls { Controls }
+import ./views/notebook { Notebook }
 import ./views/stage { Stage }
 
 view Page() {
   <main>
     <header class="masthead">
-      <h1>"The Dinosaur Dancing Ground"</h1>
-      <p>"Spring {keeper.year}"</p>
+      <hgroup>
+        <h1>"The Dinosaur Dancing Ground"</h1>
+        <p>
+          "Sons inherit dances, daughters inherit tastes. You set the stage, and the females make the matches."
+        </p>
+      </hgroup>
     </header>
-    <Stage/>
+    <div class="arena">
+      <div class="field">
+        <Stage><p class="plaque year">"Spring {keeper.year}"</p></Stage>
+        <Controls/>
+      </div>
+      <Notebook/>
+    </div>
   </main>
 }

@@ -1,6 +1,9 @@
 // The saved game, and every change that the page makes to it.
 import storage
+import ./rules/animals { Who }
 import ./rules/game { Game }
+import ./rules/patches { Patch, Place }
+import ./rules/steps { Surface }
 
 var first_game = wild_game()
 live saved = storage.slot("dancing-ground", @first_game)
@@ -9,3 +12,12 @@ pub live ground = @saved.value.ground
 pub live year = @saved.value.year()
 
 fn wild_game() -> Game { Game(u32(Random.below(1_000_000_000))) }
+
+pub fn feed(who: Who) { @saved.change(game => game.ground.feed(who)) }
+pub fn take_back(who: Who) { @saved.change(game => game.ground.take_back(who)) }
+pub fn feed_dancers() { @saved.change(game => game.ground.feed_dancers()) }
+pub fn move_male(from: Place, to: Place) { @saved.change(game => game.ground.move_male(from, to)) }
+
+pub fn resurface(patch: Patch, surface: Surface) {
+  @saved.change(game => game.ground.resurface(patch, surface))
+}

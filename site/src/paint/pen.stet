@@ -5,7 +5,7 @@ import ../rules/steps { Step }
 
 pub type Pen = CanvasRenderingContext2D
 
-// style.css gives the beads in the lists the same three colors.
+// views/beads.css gives the beads in the lists the same three colors.
 pub table step_color(step: Step) -> Str {
   :scrape => "#f2683c"
   :bow    => "#2fc0b8"

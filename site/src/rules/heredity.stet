@@ -13,12 +13,12 @@ const whim_chance = 0.09
 pub data Genes { dance: Dance, taste: Taste }
 
 // How a son's dance differs from his father's.
-pub table Twist | label: Str                  | weight: F64 {
-  copied        | "the same dance"            | 3.0
-  repeated      | "a phrase repeated"         | 5.0
-  spliced       | "spliced with her father’s" | 2.0
-  slipped       | "a step changed"            | 1.5
-  shortened     | "a part forgotten"          | 1.0
+pub table Twist | weight: F64 {
+  copied        | 3.0
+  repeated      | 5.0
+  spliced       | 2.0
+  slipped       | 1.5
+  shortened     | 1.0
 }
 
 pub Genes is Json

@@ -12,6 +12,8 @@ pub Step is Json {
   hop as "h"
 }
 
+pub fn Step.letter(self) -> Text { @name.first_bytes(1).upper_ascii() }
+
 pub type Dance = List<Step> where 2 <= it.size <= longest_dance
 
 pub table Surface | label: Str {

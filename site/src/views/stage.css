@@ -2,7 +2,6 @@
   position: relative;
   aspect-ratio: 1200 / 780;
   overflow: hidden;
-  border-radius: 14px;
   background: #8fae62;
 }
 

@@ -16,7 +16,7 @@ fn animate(canvas: HTMLCanvasElement) {
   }
 }
 
-pub view Stage() {
+pub view Stage(children: view()) {
   <div class="stage">
     <canvas
       aria-hidden="true"
@@ -28,5 +28,6 @@ pub view Stage() {
       aria-label="The dancing ground"
       on.mount={await animate(element)}
     ></canvas>
+    children()
   </div>
 }

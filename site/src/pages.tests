@@ -1,0 +1,28 @@
+// Helpers for the page tests.
+import json
+import test_tabs { BrowserTab, TestColor, css, open_tab, wait }
+import ./rules/game { Game }
+import ./rules/helpers { sample_game }
+
+pub fn open_game(game: Game) -> BrowserTab {
+  tab = open_tab("/")
+  tab.set_frame_rate(5)
+  tab.store(:local, "dancing-ground", json.encode(game))
+  tab
+}
+
+pub fn open_sample() -> BrowserTab { open_game(sample_game()) }
+
+// The color at a point of the ground, in the picture's own units, as of the next frame.
+pub fn ground_color(tab: BrowserTab, x: F64, y: F64) -> Text {
+  wait(200ms)
+  scale = tab.bounding_box(css("#ground")).width / 1200.0
+  hex(tab.color_at(css("#ground"), x * scale, y * scale))
+}
+
+pub fn hex(color: TestColor) -> Text { "#{color.r.hex(2)}{color.g.hex(2)}{color.b.hex(2)}" }
+
+// The letters on each string of beads that the selector finds.
+pub fn beads(tab: BrowserTab, selector: Str) -> List<Text> {
+  tab.texts(css("{selector} .beads")).map(text => text.replace(" ", ""))
+}
