@@ -1,4 +1,5 @@
 // How a female picks her mate.
+import ./animals { FemaleMeal }
 import ./dancing { Performance }
 import ./patches { Lookout, Patch, patch_count }
 import ./taste { Taste }
@@ -6,7 +7,7 @@ import ./taste { Taste }
 // One performance for each patch, in the patches' order.
 pub type Program = List<Performance> where it.size == patch_count
 
-pub data Verdict { name: Text, taste: Taste, lookout: Lookout, choice: Patch }
+pub data Verdict { name: Text, taste: Taste, berries: FemaleMeal, lookout: Lookout, choice: Patch }
 
 // She scores what he really danced. The steps that he never reached count for nothing.
 pub fn score(taste: Taste, program: Program, patch: Patch) -> Int {

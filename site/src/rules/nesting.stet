@@ -4,7 +4,7 @@ import ./animals { Female, Male, Parents, female_name, male_name }
 import ./choosing { score }
 import ./ground { Ground }
 import ./heredity { Genes, inherit_dance, inherit_taste, wild_genes }
-import ./patches { flock_size, patch_count }
+import ./patches { Place, flock_size, patch_count }
 import ./spring { Spring }
 import ./steps { Surface }
 
@@ -24,20 +24,24 @@ pub fn first_flock(edit rng: Rng) -> Ground {
 
 // The place of the female who lays in each nest. She wants one nest, and another for each berry
 // that she ate. If there aren't enough, the best fed go first, and then the most impressed.
-pub fn mothers(ground: Ground, spring: Spring) -> List<Int> {
+pub fn mothers(spring: Spring) -> List<Int> {
   queue = List.filled_by(flock_size, place => place).sorted_by(place => {
     verdict = spring.verdicts[place]
-    (-ground.females[place].berries, -score(verdict.taste, spring.program, verdict.choice))
+    (-verdict.berries, -score(verdict.taste, spring.program, verdict.choice))
   })
 
   queue
-    .flat_map(place => List.filled(1 + ground.females[place].berries, place))
+    .flat_map(place => List.filled(1 + spring.verdicts[place].berries, place))
     .first_items(flock_size)
+}
+
+pub fn nests_of(place: Place, spring: Spring) -> Int {
+  mothers(spring).count(mother => mother == place)
 }
 
 // Each nest hatches a son and a daughter, who turn up in `year` in no particular order.
 pub fn next_flock(ground: Ground, spring: Spring, year: Int, edit rng: Rng) -> Ground {
-  var nests = mothers(ground, spring).map(place => Nest {
+  var nests = mothers(spring).map(place => Nest {
     mother: ground.females[place],
     father: ground.males[Int(spring.verdicts[place].choice)],
   })

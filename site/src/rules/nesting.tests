@@ -2,7 +2,7 @@ import ./helpers { sample_ground }
 
 test "with no berries, each female has one nest" {
   ground = sample_ground()
-  expect mothers(ground, Spring.held_on(ground)).sorted() == [0, 1, 2, 3, 4, 5, 6, 7]
+  expect mothers(Spring.held_on(ground)).sorted() == [0, 1, 2, 3, 4, 5, 6, 7]
 }
 
 test "a fed female takes nests from the least impressed" {
@@ -11,7 +11,7 @@ test "a fed female takes nests from the least impressed" {
   ground.feed(:female(7))
 
   // The others scored their mates 17, 8, 0, 4, 5, 3 and 6.
-  expect mothers(ground, Spring.held_on(ground)) == [7, 7, 7, 0, 1, 6, 4, 3]
+  expect mothers(Spring.held_on(ground)) == [7, 7, 7, 0, 1, 6, 4, 3]
 }
 
 test "every chick has the dance of the male whom its mother chose" (seed: u32) {

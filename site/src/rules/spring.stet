@@ -23,7 +23,13 @@ pub fn Spring.held_on(ground: Ground) -> Spring {
   verdicts = List.filled_by(flock_size, place => {
     female = ground.females[place]
     (taste, lookout) = (female.genes.taste, lookout_at(place))
-    Verdict { name: female.name, taste, lookout, choice: choose(taste, lookout, program) }
+    Verdict {
+      name: female.name,
+      taste,
+      berries: female.berries,
+      lookout,
+      choice: choose(taste, lookout, program),
+    }
   })
 
   Spring { program, verdicts }
@@ -42,6 +48,7 @@ pub spec fn is_record_of(spring: Spring, ground: Ground) -> Bool {
   females_match = every place, verdict in spring.verdicts {
     verdict.name == ground.females[place].name
       and verdict.taste == ground.females[place].genes.taste
+      and verdict.berries == ground.females[place].berries
       and verdict.lookout == lookout_at(place)
   }
 

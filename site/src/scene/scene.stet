@@ -19,7 +19,15 @@ pub data Actor {
   pose: Pose,
 }
 
-pub data Scene { surfaces: List<Surface>, actors: List<Actor> }
+pub data Heart { spot: Point, size: F64 }
+
+pub data Scene {
+  surfaces: List<Surface>,
+  actors: List<Actor>,
+  tracks: List<List<Step>> = [],
+  hearts: List<Heart> = [],
+  nests: List<Point> = [],
+}
 
 pub fn Actor.scale(self) -> F64 {
   layout.scale_at(@spot) * (if @who is :female(_) { female_scale } else { 1.0 })

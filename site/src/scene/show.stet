@@ -1,0 +1,146 @@
+// Acts out a saved spring. The dancers have nothing to go by but the saved tracks, so what's seen
+// is what's kept. Time is counted in beats, and each step takes one, starting at beat 0.
+import math { pi }
+import ../rules/animals { Male }
+import ../rules/nesting { nests_of }
+import ../rules/patches { Patch, Place, flock_size, patch_count }
+import ../rules/spring { Spring }
+import ../rules/steps { longest_dance }
+import ./geometry { Point, ease }
+import ./layout
+import ./poses
+import ./scene { Actor, Heart, Scene, standing_female, standing_male }
+
+// The males take their marks before the first step.
+pub const opening_beat = -1.5
+const pause_beats = 1.5
+const walking_beats = 4.0
+const heart_flight_beats = 2.0
+
+pub type Act = dancing | choosing | over
+
+// The onlookers are the males in the wings, who aren't part of the saved spring.
+pub data Show { year: Int, spring: Spring, onlookers: List<Male> = [] }
+
+pub fn steps_done(beat: F64) -> Int { beat.floor().to_int_clamped(0, longest_dance) }
+
+fn Show.choosing_beat(self) -> F64 {
+  F64(@spring.program.map(performance => performance.track.size).max() else 0) + pause_beats
+}
+
+pub fn Show.closing_beat(self) -> F64 { @choosing_beat() + walking_beats }
+
+pub fn Show.act_at(self, beat: F64) -> Act {
+  if beat < @choosing_beat() {
+    :dancing
+  } else if beat < @closing_beat() {
+    :choosing
+  } else {
+    :over
+  }
+}
+
+pub fn Show.scene_at(self, beat: F64) -> Scene {
+  var scene = Scene {
+    surfaces: @spring.program.map(performance => performance.surface),
+    tracks: @spring.program.map(
+      performance => performance.track.first_items(steps_done(beat)).list()
+    ),
+    actors: Patch.all.map(patch => @dancer(patch, beat)),
+  }
+
+  for at, male in @onlookers {
+    scene.actors.push(standing_male(patch_count + at, male.name, male.genes.dance, beat / 2.0))
+  }
+
+  for place in 0..flock_size {
+    female = @judge(place, beat)
+    scene.hearts += @applause(place, beat)
+    if @act_at(beat) == :over {
+      celebrate(edit scene, female, nests_of(place, @spring), beat)
+    }
+
+    scene.actors.push(female)
+  }
+
+  scene
+}
+
+fn Show.dancer(self, patch: Patch, beat: F64) -> Actor {
+  performance = @spring.dancer_on(patch)
+  male = standing_male(Int(patch), performance.name, performance.dance, beat)
+  if beat < 0.0 {
+    return walk(male, layout.mark_spot(patch, 0.0), 1.0 - beat / opening_beat, beat)
+  }
+
+  // He moves on to the next mark in the first part of each beat, and stays on the last.
+  (last_beat, phase) = (F64(performance.track.size), beat - beat.floor())
+  along = max(0.0, min(beat.floor() + ease(phase * 2.5), last_beat) - 1.0)
+  spot = layout.mark_spot(patch, along)
+  pose = match performance.track.get(steps_done(beat)) {
+    some(step) => poses.dancing(step, phase)
+    none if performance.ran_out() => poses.spent(beat - last_beat)
+    none => poses.proud(beat - last_beat)
+  }
+
+  Actor { ..male, spot, pose, faces_left: spot.y < layout.center_of(patch).y }
+}
+
+fn Show.judge(self, place: Place, beat: F64) -> Actor {
+  verdict = @spring.verdicts[place]
+  female = standing_female(place, verdict.name, verdict.taste, beat / 2.0)
+  rank = @spring.verdicts[..place].count(other => other.choice == verdict.choice)
+  goal = layout.admirer_spot(verdict.choice, rank)
+  match @act_at(beat) {
+    :dancing => female
+    :choosing => walk(female, goal, (beat - @choosing_beat()) / walking_beats, beat)
+    :over => Actor { ..female, spot: goal, faces_left: goal.x > layout.center_of(verdict.choice).x }
+  }
+}
+
+fn walk(actor: Actor, goal: Point, progress: F64, beat: F64) -> Actor {
+  Actor {
+    ..actor,
+    spot: actor.spot.toward(goal, ease(progress)),
+    faces_left: goal.x < actor.spot.x,
+    pose: poses.walking(beat + actor.spot.x),
+  }
+}
+
+// Each time that a male she's watching completes one of her phrases, a heart flies from her to him.
+fn Show.applause(self, place: Place, beat: F64) -> List<Heart> {
+  verdict = @spring.verdicts[place]
+  var hearts = List<Heart>()
+  for patch in verdict.lookout.view() {
+    track = @spring.dancer_on(patch).track
+    for end in 1..=track.size {
+      flight = (beat - F64(end)) / heart_flight_beats
+      if 0.0 <= flight < 1.0
+          and verdict.taste.phrases().any(phrase => track[..end].ends_with(phrase)) {
+        hearts.push(flying_heart(layout.female_spot(place), layout.center_of(patch), flight))
+      }
+    }
+  }
+
+  hearts
+}
+
+fn flying_heart(from: Point, to: Point, flight: F64) -> Heart {
+  arc = (pi * flight).sin()
+  Heart {
+    spot: from.toward(to, flight) - Point(0.0, 75.0 + 40.0 * arc),
+    size: min(1.0, 3.0 * arc) * 0.8,
+  }
+}
+
+fn celebrate(edit scene: Scene, female: Actor, nest_count: Int, beat: F64) {
+  throb = (beat * 2.0 + female.spot.x).sin()
+  scene.hearts.push(Heart {
+    spot: female.spot - Point(0.0, 100.0 * female.scale()),
+    size: 1.0 + 0.12 * throb,
+  })
+
+  for nest in 0..nest_count {
+    scene.nests.push(female.spot + Point(26.0 * F64(nest) - 13.0 * F64(nest_count - 1), 12.0))
+  }
+}

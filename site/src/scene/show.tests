@@ -1,0 +1,67 @@
+import ../rules/game { Game }
+import ../rules/helpers { sample_ground, spring_of }
+import ../rules/steps { Step }
+
+fn sample_show() -> Show { Show { year: 1, spring: Spring.held_on(sample_ground()) } }
+
+// Names a step from the body alone, as someone watching would.
+fn step_seen(actor: Actor) -> Step? {
+  if actor.pose.lift > 20.0 { return Step.hop }
+  if actor.pose.kick > 0.5 { return Step.scrape }
+  if actor.pose.lean > 0.5 { Step.bow } else { none }
+}
+
+test "the steps that a male is seen to dance are his saved track" (seed: u32, age: u8) {
+  var game = Game(seed)
+  for _ in 0..=age % 16 {
+    game.ground.feed_dancers()
+    game.hold_spring()
+  }
+
+  show = Show { year: game.springs.size, spring: game.springs[game.springs.size - 1] }
+  for patch in Patch.all {
+    seen = List.filled_by(60, beat => show.dancer(patch, F64(beat) - 0.7)).filter_map(step_seen)
+    expect seen == show.spring.dancer_on(patch).track
+  }
+}
+
+test "a mark appears when its step ends, and no male leaves one after he stops" {
+  show = sample_show()
+  expect show.scene_at(0.99).tracks.map(track => track.size) == [0, 0, 0, 0, 0]
+  expect show.scene_at(4.0).tracks.map(track => track.size) == [4, 3, 3, 4, 4]
+  expect show.scene_at(900.0).tracks.map(track => track.size) == [5, 3, 3, 5, 5]
+}
+
+test "only the males who ran out of energy collapse" {
+  fallen = sample_show().scene_at(6.0).actors.filter(actor => actor.pose.dizziness > 0.0)
+  expect fallen.map(actor => actor.name) == ["Ash", "Dash"]
+}
+
+test "a female sends hearts only to dancers in her sight" {
+  // Basalt and Dash have each just hopped twice. Alder sees both, Dewy one and Hazel neither.
+  expect [0, 3, 7].map(place => sample_show().applause(place, 2.5).size) == [2, 1, 0]
+}
+
+test "each female ends up nearest the patch that she chose" {
+  show = sample_show()
+  for place, verdict in show.spring.verdicts {
+    spot = show.judge(place, show.closing_beat()).spot
+    nearest = Patch.all.min_by(patch => {
+      gap = spot - layout.center_of(patch)
+      gap.x.hypot(gap.y / layout.slant).to_int_clamped()
+    })
+
+    expect nearest == verdict.choice
+  }
+}
+
+test "the longest track fits its patch, and no two marks crowd each other" {
+  for step in 0..longest_dance {
+    spot = layout.spiral(F64(step))
+    expect spot.x.hypot(spot.y) < 0.9
+    for earlier in 0..step {
+      gap = spot - layout.spiral(F64(earlier))
+      expect gap.x.hypot(gap.y) > 0.18
+    }
+  }
+}
