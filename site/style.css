@@ -67,6 +67,7 @@ hgroup p { color: var(--muted-foreground); }
 }
 
 .controls p { display: grid; flex: 1 1 200px; }
+.controls .primary { min-width: 160px; }
 .controls small { font-size: 13px; }
 
 .berries::before {
@@ -120,6 +121,22 @@ hgroup p { color: var(--muted-foreground); }
 
 .feeder { display: flex; flex: none; gap: 5px; align-items: center; font-variant-numeric: tabular-nums; }
 .feeder button { width: 26px; height: 26px; min-height: 0; padding: 0; }
+
+.match { font-size: 13px; font-weight: 600; }
+
+.points { display: grid; grid-template-columns: repeat(3, 1fr); gap: 6px; margin: 0; padding: 0; }
+
+.points li {
+  display: flex;
+  justify-content: space-between;
+  margin: 0;
+  padding: 2px 9px;
+  border-radius: 6px;
+  background: var(--muted);
+  font-size: 13px;
+}
+
+.points .chosen { background: #c72b5c; color: white; }
 
 @media (width < 940px) {
   main { padding-inline: 8px; }

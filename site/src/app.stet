@@ -1,4 +1,5 @@
 import ./keeper
+import ./theater
 import ./views/controls { Controls }
 import ./views/notebook { Notebook }
 import ./views/stage { Stage }
@@ -15,7 +16,7 @@ view Page() {
     </header>
     <div class="arena">
       <div class="field">
-        <Stage><p class="plaque year">"Spring {keeper.year}"</p></Stage>
+        <Stage><p class="plaque year">"Spring {theater.playing?.year else keeper.year}"</p></Stage>
         <Controls/>
       </div>
       <Notebook/>

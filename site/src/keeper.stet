@@ -2,8 +2,9 @@
 import storage
 import ./rules/animals { Who }
 import ./rules/game { Game }
-import ./rules/patches { Patch, Place }
+import ./rules/patches { Patch, Place, patch_count }
 import ./rules/steps { Surface }
+import ./scene/show { Show }
 
 var first_game = wild_game()
 live saved = storage.slot("dancing-ground", @first_game)
@@ -20,4 +21,12 @@ pub fn move_male(from: Place, to: Place) { @saved.change(game => game.ground.mov
 
 pub fn resurface(patch: Patch, surface: Surface) {
   @saved.change(game => game.ground.resurface(patch, surface))
+}
+
+pub fn hold_spring() -> Show {
+  @saved.change(game => {
+    onlookers = game.ground.males[patch_count..].list()
+    game.hold_spring()
+    Show { year: game.springs.size, spring: game.springs[game.springs.size - 1], onlookers }
+  })
 }

@@ -26,3 +26,15 @@ pub fn hex(color: TestColor) -> Text { "#{color.r.hex(2)}{color.g.hex(2)}{color.
 pub fn beads(tab: BrowserTab, selector: Str) -> List<Text> {
   tab.texts(css("{selector} .beads")).map(text => text.replace(" ", ""))
 }
+
+pub fn pass_a_spring(tab: BrowserTab) {
+  for label in ["Let them dance", "Skip to the matches", "Hatch the eggs"] { tab.click(label) }
+}
+
+// The step whose color this is, or "." for any other color.
+pub table letter_of(color: Str) -> Text {
+  "#f2683c" => "S"
+  "#2fc0b8" => "B"
+  "#ffc93c" => "H"
+  else      => "."
+}

@@ -5,6 +5,7 @@ import ../rules/steps { Step }
 import ../scene/poses { Pose }
 import ../scene/scene { Actor }
 import ./pen { Pen, line, oval, placed, shape, step_color }
+import ./trinkets { paint_stars }
 
 const hip_height = 42.0
 const ink = "#231a22"
@@ -68,17 +69,12 @@ fn body(pen: Pen, coat: Coat, pose: Pose, plumes: [Step]) {
     shape(pen, coat.belly, "M19 -34 C13 -24 18 -6 10.5 8 L5 4 C12 -8 8 -24 13 -34 z")
 
     // Like a bird's, the head stays nearly level while the body tips.
-    placed(
-      pen,
-      12.0,
-      -39.0,
-      turn: -0.62 * (pose.nod + pose.lean),
-      () => head(pen, coat, pose.eyes_shut),
-    )
+    placed(pen, 12.0, -39.0, turn: -0.62 * (pose.nod + pose.lean), () => head(pen, coat, pose))
   })
 }
 
-fn head(pen: Pen, coat: Coat, eyes_shut: Bool) {
+fn head(pen: Pen, coat: Coat, pose: Pose) {
+  if pose.dizziness > 0.0 { paint_stars(pen, pose.dizziness) }
   for turn in [-2.9, -2.45, -2.0] {
     placed(pen, -2.0, -5.0, turn: turn, () => {
       if coat.is_male {
@@ -96,7 +92,7 @@ fn head(pen: Pen, coat: Coat, eyes_shut: Bool) {
     "M-11 2 C-12 -11 2 -15 11 -10 C18 -7 29 -8 29 1 Q29 5 23 5 L6 5 C0 10 -10 10 -11 2 z",
   )
   line(pen, ink, 1.2, "M3 3 Q7 6.5 14 5.5 L26 5 M24 -2 h1")
-  if eyes_shut {
+  if pose.eyes_shut {
     line(pen, coat.belly, 1.8, "M-1 -4 q4 4 8 0")
   } else {
     oval(pen, "#fffaf0", 3.0, -4.0, 4.6, 4.8)

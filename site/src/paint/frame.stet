@@ -4,8 +4,14 @@ import ../scene/scene { Scene }
 import ./dinosaur { paint_dinosaur }
 import ./patch { paint_patch }
 import ./pen { Pen }
+import ./trinkets { paint_heart, paint_nest }
 
 pub fn paint_frame(pen: Pen, scene: Scene) {
-  for at, patch in Patch.all { paint_patch(pen, patch, scene.surfaces[at]) }
+  for at, patch in Patch.all {
+    paint_patch(pen, patch, scene.surfaces[at], scene.tracks[at])
+  }
+
   for actor in scene.actors.sorted_by(actor => actor.spot.y) { paint_dinosaur(pen, actor) }
+  for nest in scene.nests { paint_nest(pen, nest) }
+  for heart in scene.hearts { paint_heart(pen, heart) }
 }

@@ -3,8 +3,9 @@ import browser
 import math { tau }
 import random
 import ../rules/patches { Patch }
-import ../rules/steps { Surface }
+import ../rules/steps { Step, Surface }
 import ../scene/layout
+import ./marks { paint_track }
 import ./pen { Pen, oval, placed, shape }
 
 // The colors of a surface's floor and of its rim.
@@ -15,7 +16,7 @@ pub table surface_colors(surface: Surface) -> (Str, Str) {
   :moss  => ("#4f8a4b", "#376a3c")
 }
 
-pub fn paint_patch(pen: Pen, patch: Patch, surface: Surface) {
+pub fn paint_patch(pen: Pen, patch: Patch, surface: Surface, track: [Step]) {
   (center, radius) = (layout.center_of(patch), layout.radius_of(patch))
   (floor, rim) = surface_colors(surface)
   placed(pen, center.x, center.y, () => {
@@ -25,6 +26,7 @@ pub fn paint_patch(pen: Pen, patch: Patch, surface: Surface) {
     oval(pen, floor, 0.0, 0.0, radius, radius)
     oval(pen, "#ffffff14", -8.0, -8.0, radius * 0.76, radius * 0.72)
     pebbles(pen, patch, rim)
+    paint_track(pen, track, radius)
   })
 }
 

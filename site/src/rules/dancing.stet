@@ -35,4 +35,8 @@ pub fn perform(name: Str, dance: Dance, energy: Size, surface: Surface) -> Perfo
   Performance { name, dance, energy, surface, track }
 }
 
+pub fn Performance.energy_after(self, step_count: Size) -> Int {
+  @energy - effort(@surface, @track.first_items(step_count))
+}
+
 pub fn Performance.ran_out(self) -> Bool { @track.size < @dance.size }

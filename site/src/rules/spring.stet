@@ -61,3 +61,8 @@ pub fn Spring.dancer_on(self, patch: Patch) -> read Performance { @program[Int(p
 pub fn Spring.admirers(self, patch: Patch) -> List<Text> {
   @verdicts.filter(verdict => verdict.choice == patch).map(verdict => verdict.name)
 }
+
+// The patch whose dancer was chosen most, or the first of those that tied.
+pub fn Spring.favorite(self) -> Patch {
+  Patch.all.min_by(patch => -@admirers(patch).size) else panic("there are no patches")
+}

@@ -37,11 +37,11 @@ pub fn female_spot(place: Place) -> Point {
 // Things look smaller the further back they are.
 pub fn scale_at(spot: Point) -> F64 { (0.52 + (spot.y - 250.0) / 230.0).clamp(0.52, 1.0) }
 
-// A track winds inward from the front of a circle of radius 1, with its steps evenly spaced. Step
+// A track winds outward from the middle of a circle of radius 1, with its steps evenly spaced. Step
 // 0 is the first, and a fraction lies between two steps.
 pub fn spiral(step: F64) -> Point {
-  radius = (0.74 - 0.0146 * step).sqrt()
-  turn = pi * 0.8 - tau * (0.86 - radius) / 0.23
+  radius = (0.06 + 0.0146 * step).sqrt()
+  turn = pi * 0.7 - tau * (radius - 0.245) / 0.22
   Point(turn.cos(), turn.sin()) * radius
 }
 

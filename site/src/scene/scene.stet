@@ -1,7 +1,7 @@
 // A description of one frame, which the painters draw without knowing the rules.
 import ../rules/animals { Who }
 import ../rules/ground { Ground }
-import ../rules/patches { Place, flock_size }
+import ../rules/patches { Place, flock_size, patch_count }
 import ../rules/steps { Step, Surface }
 import ../rules/taste { Taste }
 import ./geometry { Point }
@@ -24,7 +24,7 @@ pub data Heart { spot: Point, size: F64 }
 pub data Scene {
   surfaces: List<Surface>,
   actors: List<Actor>,
-  tracks: List<List<Step>> = [],
+  tracks: List<List<Step>> = List.filled(patch_count, List<Step>()),
   hearts: List<Heart> = [],
   nests: List<Point> = [],
 }

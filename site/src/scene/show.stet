@@ -136,7 +136,7 @@ fn flying_heart(from: Point, to: Point, flight: F64) -> Heart {
 fn celebrate(edit scene: Scene, female: Actor, nest_count: Int, beat: F64) {
   throb = (beat * 2.0 + female.spot.x).sin()
   scene.hearts.push(Heart {
-    spot: female.spot - Point(0.0, 100.0 * female.scale()),
+    spot: female.spot - Point(0.0, 118.0 * female.scale()),
     size: 1.0 + 0.12 * throb,
   })
 

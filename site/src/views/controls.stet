@@ -1,25 +1,60 @@
 // The bar under the ground, which says what's going on and offers what to do next.
 import ../keeper
 import ../rules/patches { Patch }
+import ../scene/show { Act }
+import ../theater
+import ./words { favorite_line }
 
 pub view Controls() {
-  live hungry = Patch.all.count(patch => keeper.ground.rehearse(patch).ran_out())
-
   <div class="controls">
-    <p role="status">
-      <strong class="berries">
-        "{keeper.ground.berries_left().with_noun("berry", "berries")} in the basket"
-      </strong>
-      <small>
-        if @hungry == 0 {
-          "Every dancer has the energy to finish."
-        } else {
-          "{@hungry.with_noun("dancer", "dancers")} will run out of energy."
-        }
-      </small>
-    </p>
-    <button disabled={keeper.ground.neediest() is none} on.click={keeper.feed_dancers()}>
-      "Feed the dancers"
+    <p role="status"><Status/></p>
+    if theater.playing is none {
+      <button disabled={keeper.ground.neediest() is none} on.click={keeper.feed_dancers()}>
+        "Feed the dancers"
+      </button>
+    }
+    // A spring can't be undone, so the second half of a double click mustn't start one.
+    <button id="next" class="primary" on.click={if event.click_count != 2 { go_on() }}>
+      {next_label(theater.act)}
     </button>
   </div>
+}
+
+table next_label(act: Act?) -> Str {
+  none        => "Let them dance"
+  some(:over) => "Hatch the eggs"
+  else        => "Skip to the matches"
+}
+
+fn go_on() {
+  match theater.act {
+    none => theater.begin_spring()
+    some(:over) => theater.close()
+    else => theater.skip_to_end()
+  }
+}
+
+view Status() {
+  live hungry = Patch.all.count(patch => keeper.ground.rehearse(patch).ran_out())
+
+  if theater.playing is some(playing) {
+    if theater.act == :dancing {
+      <strong>"The males are dancing."</strong>
+      <small>"A heart flies whenever a female sees a phrase that she likes."</small>
+    } else {
+      <strong>{favorite_line(playing.spring)}</strong>
+      <small>"The ground is saved as slab {playing.year} of your stack."</small>
+    }
+  } else {
+    <strong class="berries">
+      "{keeper.ground.berries_left().with_noun("berry", "berries")} in the basket"
+    </strong>
+    <small>
+      if @hungry == 0 {
+        "Every dancer has the energy to finish."
+      } else {
+        "{@hungry.with_noun("dancer", "dancers")} will run out of energy."
+      }
+    </small>
+  }
 }

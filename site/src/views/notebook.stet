@@ -1,6 +1,8 @@
 // The panel beside the ground, which has a page for each sex.
 import widgets/tabs
+import ../theater
 import ./roster { FemaleRoster, MaleRoster }
+import ./scorecard { FemaleScores, MaleScores }
 
 table Sex | label: Str {
   males   | "Males and dances"
@@ -21,9 +23,14 @@ pub view Notebook() {
       view label(sex) { {sex.label} }
     </tabs.Tabs>
     <tabs.Panel id="flock">
-      match @open {
-        :males => <MaleRoster/>
-        :females => <FemaleRoster/>
+      if theater.playing is some(playing) {
+        if @open == :males {
+          <MaleScores spring={playing.spring}/>
+        } else {
+          <FemaleScores spring={playing.spring}/>
+        }
+      } else {
+        if @open == :males { <MaleRoster/> } else { <FemaleRoster/> }
       }
     </tabs.Panel>
   </aside>

@@ -1,4 +1,29 @@
 // Phrases that several views use.
+import ../rules/dancing { Performance }
+import ../rules/patches { Patch, flock_size }
+import ../rules/spring { Spring }
+
+pub fn ending_line(performance: Performance) -> Text {
+  if performance.ran_out() {
+    "Ran out of energy after {performance.track.size} of {performance.dance.size} steps."
+  } else {
+    "Danced all {performance.track.size} steps."
+  }
+}
+
+pub fn admirers_line(spring: Spring, patch: Patch) -> Text {
+  names = spring.admirers(patch)
+  if names.is_empty() { "Nobody chose him." } else { "Chosen by {listed(names)}." }
+}
+
+pub fn favorite_line(spring: Spring) -> Text {
+  most = spring.admirers(spring.favorite()).size
+  names = Patch.all
+    .filter(patch => spring.admirers(patch).size == most)
+    .map(patch => spring.dancer_on(patch).name)
+  if most == flock_size { return "Every female chose {listed(names)}!" }
+  "{listed(names)} {if names.size > 1 { "each won" } else { "won" }} {most} of the {flock_size} females."
+}
 
 pub fn listed(names: [Text]) -> Text {
   if names.size < 2 { return names.join("") }

@@ -1,0 +1,43 @@
+// The spring that's being played on the ground, if any, and how far it has got.
+import ./keeper
+import ./scene/show { Act, Show, opening_beat, steps_done }
+
+pub var playing: Show? = none
+pub var beat = opening_beat
+
+pub live act: Act? = @playing?.act_at(@beat)
+pub live steps_shown = steps_done(@beat)
+
+// The spring is settled and saved before it's played, so leaving halfway through loses nothing.
+pub fn begin_spring() {
+  if @playing is none { play(keeper.hold_spring()) }
+}
+
+pub fn play(take spring: Show) {
+  @playing = spring
+  @beat = opening_beat
+}
+
+pub fn skip_to_end() {
+  if @playing is some(playing) { @beat = max(@beat, playing.closing_beat()) }
+}
+
+pub fn close() { @playing = none }
+
+task keep_time {
+  run while @playing is not none
+
+  var last_frame = await Window.next_frame()
+  loop {
+    now = await Window.next_frame()
+
+    // A hidden tab gets no frames, so a long gap counts as a short one.
+    @beat += min(now - last_frame, 250.0) / 1000.0 * beats_a_second()
+    last_frame = now
+  }
+}
+
+// A long dance works itself up into a frenzy.
+fn beats_a_second() -> F64 {
+  if @act == :dancing { 1.8 + 0.045 * @beat } else { 2.0 }
+}

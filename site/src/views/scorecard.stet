@@ -1,0 +1,70 @@
+// The notebook's lists while a spring is playing. They keep pace with the dancers.
+import ../rules/choosing { Verdict }
+import ../rules/dancing { Performance }
+import ../rules/nesting { nests_of }
+import ../rules/patches { Patch, flock_size }
+import ../rules/spring { Spring }
+import ../theater
+import ./beads { Beads, Likes }
+import ./words { admirers_line, ending_line }
+
+pub view MaleScores(spring: Spring) {
+  <ul class="animals">
+    for patch in Patch.all key patch {
+      performance = spring.dancer_on(patch)
+      <li>
+        <div class="animal">
+          <div class="headline">
+            <h3>{performance.name}</h3>
+            <small class="post">"{patch.label} · {performance.surface.label}"</small>
+          </div>
+          <Beads
+            steps={performance.dance}
+            reached={min(theater.steps_shown, performance.track.size)}
+          />
+          <small class="outlook">{progress_line(performance)}</small>
+          if theater.act != :dancing { <p class="match">{admirers_line(spring, patch)}</p> }
+        </div>
+      </li>
+    }
+  </ul>
+}
+
+fn progress_line(performance: Performance) -> Text {
+  if theater.steps_shown >= performance.track.size { return ending_line(performance) }
+  "Dancing, with {performance.energy_after(theater.steps_shown)} energy left."
+}
+
+pub view FemaleScores(spring: Spring) {
+  <ul class="animals">
+    for place in 0..flock_size {
+      verdict = spring.verdicts[place]
+      <li>
+        <div class="animal">
+          <div class="headline">
+            <h3>{verdict.name}</h3>
+            <Likes taste={verdict.taste}/>
+            if theater.act != :dancing {
+              <p class="match">
+                "Chose {spring.dancer_on(verdict.choice).name} · {nests_of(place, spring).with_noun("nest", "nests")}"
+              </p>
+            }
+          </div>
+          <Points spring={spring} verdict={verdict}/>
+        </div>
+      </li>
+    }
+  </ul>
+}
+
+view Points(spring: Spring, verdict: Verdict) {
+  <ul class="points" aria-label="The points that {verdict.name} gave">
+    for patch in verdict.lookout.view() key patch {
+      performance = spring.dancer_on(patch)
+      <li class.chosen={theater.act != :dancing and patch == verdict.choice}>
+        "{performance.name} "
+        <b>"{verdict.taste.score(performance.track.first_items(theater.steps_shown))}"</b>
+      </li>
+    }
+  </ul>
+}
