@@ -4,6 +4,7 @@ import ../scene/scene { Scene }
 import ./dinosaur { paint_dinosaur }
 import ./patch { paint_patch }
 import ./pen { Pen }
+import ./tags { paint_tag }
 import ./trinkets { paint_heart, paint_nest }
 
 pub fn paint_frame(pen: Pen, scene: Scene) {
@@ -13,5 +14,6 @@ pub fn paint_frame(pen: Pen, scene: Scene) {
 
   for actor in scene.actors.sorted_by(actor => actor.spot.y) { paint_dinosaur(pen, actor) }
   for nest in scene.nests { paint_nest(pen, nest) }
+  for tag in scene.tags { paint_tag(pen, tag) }
   for heart in scene.hearts { paint_heart(pen, heart) }
 }

@@ -57,3 +57,19 @@ pub fn line(pen: Pen, color: Str, thickness: F64, outline: Str) {
   pen.line_width = thickness
   pen.stroke(Path2D(outline))
 }
+
+pub fn rounded_box(pen: Pen, color: Str, x: F64, y: F64, across: F64, down: F64, radius: F64) {
+  pen.fill_style = color
+  pen.begin_path()
+  pen.round_rect(x, y, across, down, radius)
+  pen.fill()
+}
+
+// The text is centered on the point.
+pub fn write(pen: Pen, color: Str, font: Str, text: Str, x: F64, y: F64) {
+  pen.fill_style = color
+  pen.font = font
+  pen.text_align = :center
+  pen.text_baseline = :middle
+  pen.fill_text(text, x, y)
+}

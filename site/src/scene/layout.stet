@@ -1,5 +1,6 @@
 // Where everything stands in the picture of the ground.
 import math { pi, tau }
+import ../rules/animals { Who }
 import ../rules/patches { Patch, Place, patch_at, patch_count }
 import ./geometry { Point }
 
@@ -32,6 +33,16 @@ pub fn male_spot(place: Place) -> Point {
 pub fn female_spot(place: Place) -> Point {
   x = [84.0, 210.0, 336.0, 536.0, 664.0, 864.0, 990.0, 1116.0][place]
   Point(x, 700.0)
+}
+
+pub fn tag_spot(who: Who) -> Point {
+  match who {
+    :female(place) => female_spot(place) + Point(0.0, 28.0)
+    :male(place) => match patch_at(place) {
+      some(patch) => on_patch(patch, Point(0.0, 1.0)) + Point(0.0, 14.0)
+      none => male_spot(place) + Point(0.0, 18.0)
+    }
+  }
 }
 
 // Things look smaller the further back they are.

@@ -21,9 +21,18 @@ pub data Actor {
 
 pub data Heart { spot: Point, size: F64 }
 
+pub data Tag {
+  spot: Point,
+  name: Text,
+  berries: Int = 0,
+  taste: Taste? = none,
+  energy_share: F64? = none,
+}
+
 pub data Scene {
   surfaces: List<Surface>,
   actors: List<Actor>,
+  tags: List<Tag>,
   tracks: List<List<Step>> = List.filled(patch_count, List<Step>()),
   hearts: List<Heart> = [],
   nests: List<Point> = [],
@@ -43,7 +52,21 @@ pub fn waiting_scene(ground: Ground, time: F64) -> Scene {
     standing_female(place, ground.females[place].name, ground.females[place].genes.taste, time)
   })
 
-  Scene { surfaces: ground.surfaces, actors: males + females }
+  Scene { surfaces: ground.surfaces, actors: males + females, tags: tags_of(ground) }
+}
+
+fn tags_of(ground: Ground) -> List<Tag> {
+  var tags = List<Tag>()
+  for place, male in ground.males {
+    tags.push(Tag { spot: layout.tag_spot(:male(place)), name: male.name, berries: male.berries })
+  }
+
+  for place, female in ground.females {
+    spot = layout.tag_spot(:female(place))
+    tags.push(Tag { spot, name: female.name, berries: female.berries, taste: female.genes.taste })
+  }
+
+  tags
 }
 
 pub fn standing_male(place: Place, name: Str, dance: [Step], time: F64) -> Actor {

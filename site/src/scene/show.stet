@@ -9,7 +9,7 @@ import ../rules/steps { longest_dance }
 import ./geometry { Point, ease }
 import ./layout
 import ./poses
-import ./scene { Actor, Heart, Scene, standing_female, standing_male }
+import ./scene { Actor, Heart, Scene, Tag, standing_female, standing_male }
 
 // The males take their marks before the first step.
 pub const opening_beat = -1.5
@@ -47,6 +47,7 @@ pub fn Show.scene_at(self, beat: F64) -> Scene {
       performance => performance.track.first_items(steps_done(beat)).list()
     ),
     actors: Patch.all.map(patch => @dancer(patch, beat)),
+    tags: @tags(beat),
   }
 
   for at, male in @onlookers {
@@ -64,6 +65,25 @@ pub fn Show.scene_at(self, beat: F64) -> Scene {
   }
 
   scene
+}
+
+fn Show.tags(self, beat: F64) -> List<Tag> {
+  var tags = List<Tag>()
+  for place, performance in @spring.program {
+    energy_share = F64(performance.energy_after(steps_done(beat))) / F64(performance.energy)
+    tags.push(Tag { spot: layout.tag_spot(:male(place)), name: performance.name, energy_share })
+  }
+
+  if @act_at(beat) != :dancing { return tags }
+  for place, verdict in @spring.verdicts {
+    tags.push(Tag {
+      spot: layout.tag_spot(:female(place)),
+      name: verdict.name,
+      taste: verdict.taste,
+    })
+  }
+
+  tags
 }
 
 fn Show.dancer(self, patch: Patch, beat: F64) -> Actor {
