@@ -56,6 +56,7 @@ hgroup p { color: var(--muted-foreground); }
 }
 
 .year { left: 12px; font: 700 20px / 1.4 var(--font-heading); }
+.hint { right: 12px; max-width: 60%; background: #fffaf0d8; color: #231a22; font-size: 13px; }
 
 .controls {
   display: flex;
@@ -142,4 +143,8 @@ hgroup p { color: var(--muted-foreground); }
   main { padding-inline: 8px; }
   .arena { grid-template-columns: minmax(0, 1fr); }
   .notebook { contain: none; }
+}
+
+@media (width < 600px) {
+  .hint { display: none; }
 }

@@ -1,6 +1,7 @@
 import ./keeper
 import ./theater
 import ./views/controls { Controls }
+import ./views/hint { Hint }
 import ./views/notebook { Notebook }
 import ./views/stage { Stage }
 
@@ -16,7 +17,10 @@ view Page() {
     </header>
     <div class="arena">
       <div class="field">
-        <Stage><p class="plaque year">"Spring {theater.playing?.year else keeper.year}"</p></Stage>
+        <Stage>
+          <p class="plaque year">"Spring {theater.playing?.year else keeper.year}"</p>
+          if theater.playing is none { <Hint/> }
+        </Stage>
         <Controls/>
       </div>
       <Notebook/>

@@ -19,6 +19,10 @@ pub fn take_back(who: Who) { @saved.change(game => game.ground.take_back(who)) }
 pub fn feed_dancers() { @saved.change(game => game.ground.feed_dancers()) }
 pub fn move_male(from: Place, to: Place) { @saved.change(game => game.ground.move_male(from, to)) }
 
+pub fn swap_males(one: Place, other: Place) {
+  @saved.change(game => game.ground.swap_males(one, other))
+}
+
 pub fn resurface(patch: Patch, surface: Surface) {
   @saved.change(game => game.ground.resurface(patch, surface))
 }

@@ -32,3 +32,11 @@ pub fn paint_stars(pen: Pen, turn: F64) {
     })
   }
 }
+
+pub fn paint_sight_line(pen: Pen, from: Point, to: Point) {
+  oval(pen, "#fffbe050", to.x, to.y + 6.0, 70.0, 30.0)
+  pen.save()
+  pen.set_line_dash([1.0, 11.0])
+  line(pen, "#fffbe0", 5.0, "M{from.x} {from.y} L{to.x} {to.y}")
+  pen.restore()
+}

@@ -23,6 +23,8 @@ pub table Surface | label: Str {
   moss            | "Moss"
 }
 
+pub fn Surface.next(self) -> Surface { Surface.all[(Int(self) + 1) % Surface.all.size] }
+
 // The energy that a step takes.
 pub table cost(surface: Surface, step: Step) -> Int {
   :sand | :scrape => 1

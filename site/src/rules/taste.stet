@@ -18,6 +18,17 @@ pub fn Taste.score(self, steps: [Step]) -> Int {
     + sightings(@from_father, steps) * @from_father.size
 }
 
+// Whether the step at this position is part of one of her phrases.
+pub fn Taste.enjoys(self, steps: [Step], at: Int) -> Bool {
+  for phrase in @phrases() {
+    for start in max(0, at + 1 - phrase.size)..=at {
+      if steps[start..].starts_with(phrase) { return true }
+    }
+  }
+
+  false
+}
+
 // How many times the phrase appears. Appearances may overlap.
 fn sightings(phrase: Phrase, steps: [Step]) -> Int {
   claim 0 <= result <= steps.size

@@ -78,3 +78,12 @@ pub fn spent(time: F64) -> Pose {
     dizziness: time,
   }
 }
+
+pub fn pecking(time: F64) -> Pose {
+  Pose { lean: 0.6, nod: 0.9 + 0.25 * (time * 30.0).sin(), crouch: 5.0 }
+}
+
+pub fn flailing(time: F64) -> Pose {
+  flap = (time * 18.0).sin()
+  Pose { lean: -0.25, lift: 18.0, stride: 14.0 * flap, wings: 0.7 + 0.4 * flap, tail: 0.9 }
+}

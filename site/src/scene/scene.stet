@@ -1,7 +1,7 @@
 // A description of one frame, which the painters draw without knowing the rules.
 import ../rules/animals { Who }
 import ../rules/ground { Ground }
-import ../rules/patches { Place, flock_size, patch_count }
+import ../rules/patches { Place, flock_size, lookout_at, patch_count }
 import ../rules/steps { Step, Surface }
 import ../rules/taste { Taste }
 import ./geometry { Point }
@@ -36,6 +36,7 @@ pub data Scene {
   tracks: List<List<Step>> = List.filled(patch_count, List<Step>()),
   hearts: List<Heart> = [],
   nests: List<Point> = [],
+  sight_lines: List<(Point, Point)> = [],
 }
 
 pub fn Actor.scale(self) -> F64 {
@@ -86,4 +87,27 @@ pub fn standing_female(place: Place, name: Str, taste: Taste, time: F64) -> Acto
 fn standing(who: Who, name: Str, plumes: [Step], spot: Point, time: F64) -> Actor {
   // Each animal's clock is offset by where it stands, so that they don't all blink at once.
   Actor { who, name, plumes, spot, faces_left: spot.x > 630.0, pose: poses.idle(time + spot.x) }
+}
+
+pub fn Scene.set_eating(edit self, who: Who, time: F64) {
+  if edit @actors.first_where(actor => actor.who == who) is some(eater) {
+    eater.pose = poses.pecking(time)
+  }
+}
+
+pub fn Scene.set_carried(edit self, place: Place, hand: Point, time: F64) {
+  if edit @actors.first_where(actor => actor.who == :male(place)) is some(male) {
+    male.spot = hand + Point(0.0, 60.0)
+    male.pose = poses.flailing(time)
+  }
+}
+
+// Shows what a female will watch, or who will watch a male.
+pub fn Scene.show_sight_lines(edit self, who: Who) {
+  for place in 0..flock_size {
+    for patch in lookout_at(place).view() {
+      if who != :female(place) and who != :male(Int(patch)) { continue }
+      @sight_lines.push((layout.female_spot(place) - Point(0.0, 60.0), layout.center_of(patch)))
+    }
+  }
 }

@@ -19,6 +19,8 @@
 .bow { --step: #2fc0b8; }
 .hop { --step: #ffc93c; }
 
+.faded { opacity: 0.2; }
+
 .hollow {
   background: none;
   box-shadow: inset 0 0 0 1px color-mix(in srgb, var(--step) 70%, transparent);

@@ -2,13 +2,19 @@
 import ../rules/steps { Step }
 import ../rules/taste { Taste }
 
-// The beads after the first `reached` are hollow.
-pub view Beads(steps: [Step], reached: Int? = none) {
+// The beads after the first `reached` are hollow. Given a taste, those that it ignores fade.
+pub view Beads(steps: [Step], reached: Int? = none, taste: Taste? = none) {
   live solid = reached else steps.size
 
   <span class="beads" role="img" aria-label={spoken(steps, @solid)}>
     for at, step in steps key at {
-      <i class="bead {step.name}" class.hollow={at >= @solid}>{step.letter()}</i>
+      <i
+        class="bead {step.name}"
+        class.hollow={at >= @solid}
+        class.faded={taste?.enjoys(steps, at) == false}
+      >
+        {step.letter()}
+      </i>
     }
   </span>
 }

@@ -1,13 +1,21 @@
 // The lists in which the keeper feeds the flock and hands out the patches.
 import icons { Icon }
 import extra/sortable { Sortable }
+import ../hand
 import ../keeper
 import ../rules/animals { Female, Male, Who }
 import ../rules/dancing { Performance }
 import ../rules/patches { Patch, Place, flock_size, lookout_at, patch_at }
 import ../rules/steps { Surface }
+import ../rules/taste { Taste }
 import ./beads { Beads, Likes }
 import ./words { listed }
+
+// Pointing at a female on the ground picks out her phrases in every dance.
+live pointed_taste: Taste? = match hand.hovered {
+  some(:animal(:female(place))) => keeper.ground.females[place].genes.taste
+  else => none
+}
 
 pub view MaleRoster() {
   <p class="advice">
@@ -39,7 +47,7 @@ view MaleRow(male: Male, place: Place) {
         <SurfacePicker patch={patch}/>
         <Feeder who={:male(place)} name={male.name}/>
       </div>
-      <Beads steps={male.genes.dance} reached={rehearsal.track.size}/>
+      <Beads steps={male.genes.dance} reached={rehearsal.track.size} taste={@pointed_taste}/>
       <small>
         <span class="outlook" class.tired={rehearsal.ran_out()}>{outlook(rehearsal)}</span>
         <Descent male={male}/>
@@ -50,7 +58,7 @@ view MaleRow(male: Male, place: Place) {
         <small class="post">"In the wings"</small>
         <Feeder who={:male(place)} name={male.name}/>
       </div>
-      <Beads steps={male.genes.dance}/>
+      <Beads steps={male.genes.dance} taste={@pointed_taste}/>
       <small><span class="outlook">"Won’t dance."</span><Descent male={male}/></small>
     }
   </div>
@@ -134,7 +142,7 @@ view Feeder(who: Who, name: Str) {
     <button
       aria-label="Feed {name}"
       disabled={not keeper.ground.can_feed(who)}
-      on.click={keeper.feed(who)}
+      on.click={hand.feed(who)}
     >
       <Icon name={icons.plus}/>
     </button>

@@ -11,3 +11,9 @@ canvas {
   width: 100%;
   height: 100%;
 }
+
+/* A finger that starts sideways carries a male, and one that starts up or down scrolls. */
+#ground { touch-action: pan-y pinch-zoom; }
+
+.over-target { cursor: pointer; }
+.carrying { cursor: grabbing; }

@@ -1,5 +1,5 @@
-import test_tabs
-import ../pages { ground_color, letter_of, open_sample }
+import test_tabs { BrowserTab, css }
+import ../pages { ground_color, letter_of, open_sample, pass_a_spring }
 
 with test_tabs
 
@@ -19,4 +19,78 @@ test "a dancer's bar shows the share of his energy that's left" {
   expect ground_color(tab, 361.0, 611.0) == "#c6f07a"
     and ground_color(tab, 372.0, 611.0) != "#c6f07a"
   expect ground_color(tab, 565.0, 451.0) != "#c6f07a"
+}
+
+fn point(tab: BrowserTab, x: F64, y: F64) {
+  scale = tab.bounding_box(css("#ground")).width / 1200.0
+  tab.point_at(css("#ground"), x * scale, y * scale)
+}
+
+fn drag(tab: BrowserTab, path: [(F64, F64)]) {
+  for at, (x, y) in path {
+    point(tab, x, y)
+    if at == 0 { tab.pointer_down() }
+  }
+
+  tab.pointer_up()
+}
+
+fn order(tab: BrowserTab) -> Text { tab.texts(css(".notebook h3")).join(" ") }
+
+test "a click feeds the animal under it, until it's full" {
+  tab = open_sample()
+  drag(tab, [(830.0, 480.0)])
+  for _ in 0..4 { drag(tab, [(210.0, 670.0)]) }
+  expect tab.is_visible("Briar watches only these three. Too full to eat more.")
+  expect tab.texts(css(".feeder .berries")).join("") == "00100000"
+  tab.click("Females and tastes")
+  expect tab.texts(css(".feeder .berries")).join("") == "03000000"
+}
+
+test "a click on a patch lays the surface that the hint promised" {
+  tab = open_sample()
+  drag(tab, [(280.0, 530.0)])
+  expect tab.is_visible("On sand, a scrape costs 1, a bow 2 and a hop 3. Click to lay clay.")
+  drag(tab, [(280.0, 530.0)])
+  expect ground_color(tab, 502.0, 512.0) == "#b8705c"
+}
+
+test "a male dragged out of the wings swaps with the dancer, and isn't fed" {
+  tab = open_sample()
+  drag(tab, [(395.0, 235.0), (500.0, 300.0), (700.0, 360.0)])
+  expect order(tab) == "Flint Basalt Cinder Dash Ember Ash Gravel Hob"
+  expect tab.is_visible("20 berries in the basket")
+}
+
+test "a male dropped on the grass, on a female or where he was stays as he is" {
+  tab = open_sample()
+  for end in [(600.0, 560.0), (536.0, 670.0), (605.0, 320.0)] {
+    drag(tab, [(605.0, 320.0), (600.0, 150.0), end])
+  }
+
+  expect order(tab) == "Ash Basalt Cinder Dash Ember Flint Gravel Hob"
+  expect tab.is_visible("20 berries in the basket")
+}
+
+test "a drag that outlasts its flock doesn't move the next one" {
+  tab = open_sample()
+  point(tab, 605.0, 320.0)
+  tab.pointer_down()
+  point(tab, 380.0, 500.0)
+  expect tab.is_visible("Drop Ash on a patch or another male to swap.")
+  for _ in 0..3 { tab.press_in(css("#next"), "enter") }
+  tab.pointer_up()
+  expect order(tab) == "Ingot Jasper Knuckle Loam Marl Nugget Onyx Pumice"
+}
+
+test "pointing at a female lights the patches that she watches, and her phrases" {
+  tab = open_sample()
+  spots = [(660.0, 364.0), (432.0, 524.0), (888.0, 524.0), (250.0, 344.0), (1070.0, 344.0)]
+  unlit = spots.map(((x, y)) => ground_color(tab, x, y))
+  point(tab, 864.0, 670.0)
+  expect List.filled_by(5, at => ground_color(tab, spots[at].0, spots[at].1) != unlit[at])
+    == [true, false, true, false, true]
+
+  // Fern likes SBH and HH, which Basalt, Dash and Ember have.
+  expect tab.texts(css(".animal .bead:not(.faded)")).join("") == "HHH" + "H".repeat(12) + "SBH"
 }

@@ -1,0 +1,88 @@
+// What the pointer does on the ground: it feeds an animal, carries a male or resurfaces a patch.
+import ./keeper
+import ./rules/animals { Who }
+import ./rules/patches { Place }
+import ./scene/geometry { Point }
+import ./scene/layout
+import ./scene/targets { Target, landing_at, target_at }
+import ./theater
+
+// A press that moves further than this is a drag, and not a click.
+const slop = 16.0
+
+type Press { pointer_id: Int, target: Target, start: Point, has_moved: Bool = false }
+
+pub var position: Point? = none
+var press: Press? = none
+pub var eater: Who? = none
+
+pub live hovered: Target? = if @position is some(position) and theater.playing is none {
+  target_at(position)
+} else {
+  none
+}
+
+pub live carried: Place? = match @press {
+  some(Press { target: :animal(:male(place)), has_moved: true, .. }) => place
+  else => none
+}
+
+pub fn press_down(event: PointerEvent) {
+  if event.button != 0 or @press is not none { return }
+  start = point_of(event)
+  @position = start
+  @press = @hovered.map(target => Press { pointer_id: event.id, target, start })
+}
+
+pub fn move(event: PointerEvent) {
+  point = point_of(event)
+  if edit @press is some(press) {
+    if press.pointer_id != event.id { return }
+    gap = point - press.start
+    if gap.x.hypot(gap.y) > slop { press.has_moved = true }
+  }
+
+  @position = point
+}
+
+pub fn release(event: PointerEvent) {
+  ended = @press else return
+  if ended.pointer_id != event.id { return }
+  if not ended.has_moved {
+    tap(ended.target)
+  } else if @carried is some(from) and landing_at(point_of(event)) is some(to) {
+    keeper.swap_males(from, to)
+  }
+
+  @press = none
+}
+
+pub fn let_go() {
+  @press = none
+  @position = none
+}
+
+// A press means nothing once the flock that it began on has gone.
+task forget_old_flock {
+  restart on keeper.year, theater.playing is none
+
+  @press = none
+}
+
+fn point_of(event: PointerEvent) -> Point { Point(event.x, event.y) * (layout.width / event.width) }
+
+fn tap(target: Target) {
+  match target {
+    :animal(who) => if keeper.ground.can_feed(who) { feed(who) }
+    :floor(patch) => keeper.resurface(patch, keeper.ground.surfaces[Int(patch)].next())
+  }
+}
+
+pub action feed(who: Who) {
+  restart if running
+
+  keeper.feed(who)
+  @eater = who
+  await sleep(600ms)
+  @eater = none
+}
