@@ -27,8 +27,12 @@ small { color: var(--muted-foreground); font-size: 12px; line-height: 1.35; }
   padding: 12px 0;
 }
 
-.masthead hgroup { flex: 1 1 320px; gap: 0; }
+.masthead hgroup { flex: 1 1 320px; }
+hgroup { gap: 0; }
 hgroup p { color: var(--muted-foreground); }
+
+.chapter { display: grid; gap: 12px; margin-top: 20px; }
+.chapter h2 { font: 700 24px var(--font-heading); }
 
 /* The ground and its buttons. */
 

@@ -3,6 +3,7 @@ import ./theater
 import ./views/controls { Controls }
 import ./views/hint { Hint }
 import ./views/notebook { Notebook }
+import ./views/stack { Stack }
 import ./views/stage { Stage }
 
 view Page() {
@@ -25,5 +26,6 @@ view Page() {
       </div>
       <Notebook/>
     </div>
+    <Stack/>
   </main>
 }

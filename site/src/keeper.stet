@@ -10,6 +10,8 @@ var first_game = wild_game()
 live saved = storage.slot("dancing-ground", @first_game)
 
 pub live ground = @saved.value.ground
+pub live springs = @saved.value.springs
+pub live seed = @saved.value.seed
 pub live year = @saved.value.year()
 
 fn wild_game() -> Game { Game(u32(Random.below(1_000_000_000))) }

@@ -1,20 +1,26 @@
 // The spring that's being played on the ground, if any, and how far it has got.
 import ./keeper
+import ./rules/spring { Spring }
 import ./scene/show { Act, Show, opening_beat, steps_done }
 
 pub var playing: Show? = none
 pub var beat = opening_beat
+pub var is_replay = false
 
 pub live act: Act? = @playing?.act_at(@beat)
 pub live steps_shown = steps_done(@beat)
+pub live is_in_suspense = @act == :dancing and not @is_replay
 
 // The spring is settled and saved before it's played, so leaving halfway through loses nothing.
 pub fn begin_spring() {
-  if @playing is none { play(keeper.hold_spring()) }
+  @playing = keeper.hold_spring()
+  @is_replay = false
+  @beat = opening_beat
 }
 
-pub fn play(take spring: Show) {
-  @playing = spring
+pub fn replay(year: Int, spring: Spring) {
+  @playing = Show { year, spring }
+  @is_replay = true
   @beat = opening_beat
 }
 

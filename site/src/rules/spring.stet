@@ -57,6 +57,10 @@ pub spec fn is_record_of(spring: Spring, ground: Ground) -> Bool {
 
 pub fn Spring.dancer_on(self, patch: Patch) -> read Performance { @program[Int(patch)] }
 
+pub fn Spring.longest_track(self) -> Int {
+  @program.map(performance => performance.track.size).max() else 0
+}
+
 // The names of the females who chose this patch's dancer.
 pub fn Spring.admirers(self, patch: Patch) -> List<Text> {
   @verdicts.filter(verdict => verdict.choice == patch).map(verdict => verdict.name)

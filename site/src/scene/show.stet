@@ -24,9 +24,7 @@ pub data Show { year: Int, spring: Spring, onlookers: List<Male> = [] }
 
 pub fn steps_done(beat: F64) -> Int { beat.floor().to_int_clamped(0, longest_dance) }
 
-fn Show.choosing_beat(self) -> F64 {
-  F64(@spring.program.map(performance => performance.track.size).max() else 0) + pause_beats
-}
+fn Show.choosing_beat(self) -> F64 { F64(@spring.longest_track()) + pause_beats }
 
 pub fn Show.closing_beat(self) -> F64 { @choosing_beat() + walking_beats }
 

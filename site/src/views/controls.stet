@@ -15,15 +15,16 @@ pub view Controls() {
     }
     // A spring can't be undone, so the second half of a double click mustn't start one.
     <button id="next" class="primary" on.click={if event.click_count != 2 { go_on() }}>
-      {next_label(theater.act)}
+      {next_label(theater.act, theater.is_replay)}
     </button>
   </div>
 }
 
-table next_label(act: Act?) -> Str {
-  none        => "Let them dance"
-  some(:over) => "Hatch the eggs"
-  else        => "Skip to the matches"
+table next_label(act: Act?, is_replay: Bool) -> Str {
+  none        | _     => "Let them dance"
+  some(:over) | false => "Hatch the eggs"
+  some(:over) | true  => "Back to the flock"
+  _           | _     => "Skip to the matches"
 }
 
 fn go_on() {

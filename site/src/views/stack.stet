@@ -1,0 +1,108 @@
+// The stack of saved ground, and the slab that has been pulled out of it.
+import browser
+import icons { Icon }
+import ../history
+import ../keeper
+import ../paint/pen { fresh_pen }
+import ../paint/slab { edge_height, edge_width, face_height, face_width, paint_edge, paint_face }
+import ../rules/fashion { fashion_of, steps_danced }
+import ../rules/patches { Patch }
+import ../rules/spring { Spring }
+import ../theater
+import ./beads { Beads }
+import ./words { admirers_line, ending_line }
+
+pub view Stack() {
+  <section class="chapter">
+    <hgroup>
+      <h2>"The stack of tracks"</h2>
+      <p>
+        "Each spring’s ground is laid on the last. The five rows on a slab’s edge are its five tracks."
+      </p>
+    </hgroup>
+    if history.slab_count == 0 {
+      <p class="bare">
+        "Nothing has been scratched yet. Let them dance, and the first slab will appear here."
+      </p>
+    } else {
+      <Slabs key={keeper.seed}/>
+    }
+  </section>
+}
+
+view Slabs() {
+  var picked: Int? = none
+  live open_year = min(@picked else history.slab_count, history.slab_count)
+
+  task open_each_new_slab {
+    restart on history.slab_count
+
+    @picked = none
+  }
+
+  <div class="quarry">
+    <div class="pile" role="group" aria-label="Slabs, newest first">
+      for year in reverse 1..=history.slab_count row_height 36 {
+        <Edge year={year} is_open={year == @open_year} on.pick={@picked = year}/>
+      }
+    </div>
+    if keeper.springs.get(@open_year - 1) is some(spring) {
+      <Face key={@open_year} year={@open_year} spring={spring}/>
+    }
+  </div>
+}
+
+view Edge(year: Int, is_open: Bool, on.pick) {
+  <button class="plain edge" aria-label="Slab {year}" aria-pressed={is_open} on.click={on.pick()}>
+    <b>"{year}"</b>
+    <canvas
+      on.mount={
+        if fresh_pen(element, edge_width, edge_height) is some(pen) {
+          paint_edge(pen, year, keeper.springs[year - 1])
+        }
+      }
+    ></canvas>
+    <small>
+      if history.fashions.get(year - 1) is some(some(fashion)) { "{fashion.craze.label}" }
+    </small>
+  </button>
+}
+
+view Face(year: Int, spring: Spring) {
+  fn watch_again() {
+    theater.replay(year, spring)
+    Window.focus("next")
+    window.scroll_to(0, 0)
+  }
+
+  <article class="face">
+    <header>
+      <hgroup><h3>"Slab {year}"</h3><p>"{summary(spring)}"</p></hgroup>
+      <button on.click={watch_again()}><Icon name={icons.play}/>"Watch again"</button>
+    </header>
+    <canvas
+      role="img"
+      aria-label="Five tracks, each winding outward from its first step. They're listed below."
+      on.mount={
+        if fresh_pen(element, face_width, face_height) is some(pen) {
+          paint_face(pen, year, spring)
+        }
+      }
+    ></canvas>
+    <dl>
+      for patch in Patch.all key patch {
+        performance = spring.dancer_on(patch)
+        <dt>{performance.name}<small>"{patch.label}"</small></dt>
+        <dd>
+          <Beads steps={performance.track}/>
+          <small>"{ending_line(performance)} {admirers_line(spring, patch)}"</small>
+        </dd>
+      }
+    </dl>
+  </article>
+}
+
+fn summary(spring: Spring) -> Text {
+  fashion = fashion_of(spring) else return "{steps_danced(spring)} steps, and no craze."
+  "{steps_danced(spring)} steps, {fashion.percent}% of them {fashion.craze.label}."
+}

@@ -1,0 +1,80 @@
+import test_tabs { BrowserTab, css }
+import ../pages { beads, hex, letter_of, open_sample, pass_a_spring }
+import ../scene/layout
+
+with test_tabs
+
+const first_tracks: List<Text> = ["SBSBS", "HHH", "BBS", "HHHHH", "SBHSB"]
+
+// Reads the first 14 places of each spiral off the picture, with a dot where there's no mark.
+fn tracks_on_face(tab: BrowserTab) -> List<Text> {
+  picture = css(".face canvas")
+  scale = tab.bounding_box(picture).width / face_width
+  Patch.all.map(
+    patch => List
+      .filled_by(14, step => {
+        spot = (slab.track_center(patch) + layout.spiral(F64(step)) * 118.0) * scale
+        letter_of(hex(tab.color_at(picture, spot.x, spot.y)))
+      })
+      .join("")
+  )
+}
+
+test "a slab joins the stack once the dancing is over" {
+  tab = open_sample()
+  tab.click("Let them dance")
+  expect tab.count(css(".edge")) == 0 and tab.is_visible(css(".bare"))
+  tab.click("Skip to the matches")
+  expect tab.count(css(".edge")) == 1 and tab.is_visible("21 steps, and no craze.")
+  expect beads(tab, ".face") == first_tracks
+  expect tab.texts(css(".face dd small"))[..2] == [
+    "Ran out of energy after 5 of 8 steps. Chosen by Briar and Ginkgo.",
+    "Danced all 3 steps. Chosen by Cycad and Dewy.",
+  ]
+}
+
+test "years later, a slab's face and edge still show just the steps that were danced" {
+  tab = open_sample()
+  for _ in 0..3 { pass_a_spring(tab) }
+  tab.reload()
+  expect tab.texts(css(".edge b")) == ["3", "2", "1"] and tab.texts(css(".face h3")) == ["Slab 3"]
+  tab.click("Slab 1")
+  expect tracks_on_face(tab) == first_tracks.map(track => track + ".".repeat(14 - track.size))
+
+  edge = css("[aria-label='Slab 1'] canvas")
+  scale = tab.bounding_box(edge).width / edge_width
+  rows = List.filled_by(
+    5,
+    row => List
+      .filled_by(6, at => {
+        letter_of(hex(tab.color_at(edge, F64(193 + 8 * at) * scale, F64(6 + 5 * row))))
+      })
+      .join(""),
+  )
+  expect rows == ["SBSBS.", "HHH...", "BBS...", "HHHHH.", "SBHSB."]
+
+  pass_a_spring(tab)
+  expect tab.texts(css(".face h3")) == ["Slab 4"]
+}
+
+test "a slab names its craze" {
+  tab = open_sample()
+  for _ in 0..2 { tab.click("Feed Dash") }
+  pass_a_spring(tab)
+  expect tab.is_visible("28 steps, 42% of them The Pogo.")
+  expect tab.texts(css(".edge small")) == ["The Pogo"]
+}
+
+test "watching an old spring again changes nothing" {
+  tab = open_sample()
+  for _ in 0..2 { pass_a_spring(tab) }
+  tab.click("Feed Quill")
+  saved = tab.stored(:local, "dancing-ground")
+  for label in ["Slab 1", "Watch again"] { tab.click(label) }
+  expect tab.texts(css(".year")) == ["Spring 1"] and tab.count(css(".edge")) == 2
+  tab.click("Skip to the matches")
+  expect tab.is_visible("Ash, Basalt and Cinder each won 2 of the 8 females.")
+  tab.click("Back to the flock")
+  expect tab.texts(css(".year")) == ["Spring 3"] and tab.is_visible("19 berries in the basket")
+  expect tab.stored(:local, "dancing-ground") == saved
+}
