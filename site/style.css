@@ -59,7 +59,6 @@ hgroup p { color: var(--muted-foreground); }
   pointer-events: none;
 }
 
-.year { left: 12px; font: 700 20px / 1.4 var(--font-heading); }
 .hint { right: 12px; max-width: 60%; background: #fffaf0d8; color: #231a22; font-size: 13px; }
 
 .controls {

@@ -1,6 +1,7 @@
 import ./keeper
 import ./theater
 import ./views/controls { Controls }
+import ./views/crazes { FieldGuide, YearPlaque }
 import ./views/hint { Hint }
 import ./views/notebook { Notebook }
 import ./views/stack { Stack }
@@ -19,7 +20,7 @@ view Page() {
     <div class="arena">
       <div class="field">
         <Stage>
-          <p class="plaque year">"Spring {theater.playing?.year else keeper.year}"</p>
+          <YearPlaque/>
           if theater.playing is none { <Hint/> }
         </Stage>
         <Controls/>
@@ -27,5 +28,6 @@ view Page() {
       <Notebook/>
     </div>
     <Stack/>
+    <FieldGuide/>
   </main>
 }

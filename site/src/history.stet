@@ -1,6 +1,6 @@
 // The part of the stack that the page may show, and the fashions that it records.
 import ./keeper
-import ./rules/fashion { fashion_of }
+import ./rules/fashion { discoveries, fashion_of }
 import ./theater
 
 // A new slab is saved before it's danced, and would give the ending away if it were shown at once.
@@ -11,3 +11,4 @@ pub live slab_count = if theater.playing is some(playing) and theater.is_in_susp
 }
 
 pub live fashions = keeper.springs[..@slab_count].map(spring => fashion_of(spring))
+pub live discovered = discoveries(@fashions)

@@ -1,0 +1,54 @@
+// The fashion of the moment, and the guide to every craze that the flock could take up.
+import ../history
+import ../keeper
+import ../rules/fashion { Craze, craze_percent, excess }
+import ../theater
+import ./beads { Beads }
+
+pub view YearPlaque() {
+  live year = theater.playing?.year else keeper.year
+
+  // Until this spring has been danced, the fashion is last spring's.
+  live fashion_year = min(@year, history.slab_count)
+
+  <div class="plaque almanac">
+    <p class="year">"Spring {@year}"</p>
+    if keeper.springs.get(@fashion_year - 1) is some(spring) {
+      <p class="excess">"Dances: {excess(spring).lower_ascii()}"</p>
+    }
+    if history.fashions.get(@fashion_year - 1) is some(some(fashion)) {
+      <p class="fashion">
+        "Craze: {fashion.craze.label}"
+        if history.discovered.get(fashion.craze) == @fashion_year { " " <mark>"New!"</mark> }
+      </p>
+    }
+  </div>
+}
+
+pub view FieldGuide() {
+  <section class="chapter">
+    <hgroup>
+      <h2>"Field guide: {history.discovered.size} of {Craze.all.size} crazes seen"</h2>
+      <p>
+        "A loop becomes the craze when it’s the commonest, and fills {craze_percent}% of a slab. "
+        "To start one, feed the females who’d like it, and give the Mound to a male who nearly has it."
+      </p>
+    </hgroup>
+    <ul class="crazes">
+      for craze in Craze.all key craze {
+        figure = craze.figure()
+        <li class.seen={history.discovered.has(craze)}>
+          <h3>{craze.label}</h3>
+          <Beads steps={figure.repeat(6 / figure.size)}/>
+          <small>
+            if history.discovered.get(craze) is some(year) {
+              "First seen in spring {year}"
+            } else {
+              "Not seen yet"
+            }
+          </small>
+        </li>
+      }
+    </ul>
+  </section>
+}

@@ -1,0 +1,19 @@
+import test_tabs { css }
+import ../pages { beads, open_sample, pass_a_spring }
+
+with test_tabs
+
+test "a craze enters the guide when its dancing ends, and stays after it has passed" {
+  tab = open_sample()
+  for _ in 0..2 { tab.click("Feed Dash") }
+  tab.click("Let them dance")
+  expect tab.is_visible("Field guide: 0 of 14 crazes seen") and tab.count(css(".fashion")) == 0
+  tab.click("Skip to the matches")
+  expect tab.texts(css(".almanac p")) == ["Spring 1", "Dances: modest", "Craze: The Pogo New!"]
+  tab.click("Hatch the eggs")
+  pass_a_spring(tab)
+  expect tab.texts(css(".almanac p")) == ["Spring 3", "Dances: modest"]
+  expect tab.is_visible("Field guide: 1 of 14 crazes seen")
+  expect tab.texts(css(".seen small")) == ["First seen in spring 1"]
+    and beads(tab, ".seen") == ["HHHHHH"]
+}
