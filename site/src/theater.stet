@@ -3,6 +3,8 @@ import ./keeper
 import ./rules/spring { Spring }
 import ./scene/show { Act, Show, opening_beat, steps_done }
 
+pub const years_to_hurry = 10
+
 pub var playing: Show? = none
 pub var beat = opening_beat
 pub var is_replay = false
@@ -19,6 +21,7 @@ pub fn begin_spring() {
 }
 
 pub fn replay(year: Int, spring: Spring) {
+  hurry.stop()
   @playing = Show { year, spring }
   @is_replay = true
   @beat = opening_beat
@@ -29,6 +32,18 @@ pub fn skip_to_end() {
 }
 
 pub fn close() { @playing = none }
+
+// Runs through several springs, and stays on the matches of the last.
+pub action hurry() {
+  skip if running
+
+  for _ in 0..years_to_hurry {
+    keeper.feed_dancers()
+    begin_spring()
+    skip_to_end()
+    await sleep(700ms)
+  }
+}
 
 task keep_time {
   run while @playing is not none

@@ -1,4 +1,4 @@
-import test_tabs { becomes_true, css }
+import test_tabs { becomes_true, css, wait }
 import ./pages { ground_color, letter_of, open_sample, pass_a_spring }
 import ./scene/layout
 
@@ -83,4 +83,23 @@ test "a reload in the middle of the dancing keeps that spring" {
   expect tab.texts(css(".year")) == ["Spring 1"]
   tab.reload()
   expect tab.texts(css(".year")) == ["Spring 2"]
+}
+
+test "ten springs run by themselves, with the dancers fed" {
+  tab = open_sample()
+  tab.click("Run 10 springs")
+  wait(9s)
+  tab.click("Hatch the eggs")
+  expect tab.texts(css(".year")) == ["Spring 11"]
+  tab.click("Slab 1")
+  expect tab.texts(css(".face dd small"))[3] == "Danced all 12 steps. Chosen by Alder."
+}
+
+test "a run of springs ends when it's stopped, or an old one is watched" {
+  tab = open_sample()
+  tab.click("Run 10 springs")
+  wait(1600ms)
+  tab.click(each("Stop here", "Watch again"))
+  wait(3s)
+  expect tab.texts(css(".edge b")) == ["3", "2", "1"]
 }

@@ -1,4 +1,5 @@
 // The bar under the ground, which says what's going on and offers what to do next.
+import icons { Icon }
 import ../keeper
 import ../rules/patches { Patch }
 import ../scene/show { Act }
@@ -12,10 +13,17 @@ pub view Controls() {
       <button disabled={keeper.ground.neediest() is none} on.click={keeper.feed_dancers()}>
         "Feed the dancers"
       </button>
+      <button on.click={hurry()}>
+        <Icon name={icons.fast_forward}/>"Run {theater.years_to_hurry} springs"
+      </button>
     }
     // A spring can't be undone, so the second half of a double click mustn't start one.
     <button id="next" class="primary" on.click={if event.click_count != 2 { go_on() }}>
-      {next_label(theater.act, theater.is_replay)}
+      if theater.hurry.running {
+        "Stop here"
+      } else {
+        "{next_label(theater.act, theater.is_replay)}"
+      }
     </button>
   </div>
 }
@@ -27,7 +35,13 @@ table next_label(act: Act?, is_replay: Bool) -> Str {
   _           | _     => "Skip to the matches"
 }
 
+fn hurry() {
+  theater.hurry()
+  Window.focus("next")
+}
+
 fn go_on() {
+  if theater.hurry.running { return theater.hurry.stop() }
   match theater.act {
     none => theater.begin_spring()
     some(:over) => theater.close()
@@ -38,7 +52,10 @@ fn go_on() {
 view Status() {
   live hungry = Patch.all.count(patch => keeper.ground.rehearse(patch).ran_out())
 
-  if theater.playing is some(playing) {
+  if theater.hurry.running {
+    <strong>"The years are rolling by."</strong>
+    <small>"Patches go by lot, and the dancers share the berries."</small>
+  } else if theater.playing is some(playing) {
     if theater.act == :dancing {
       <strong>"The males are dancing."</strong>
       <small>"A heart flies whenever a female sees a phrase that she likes."</small>
