@@ -1,4 +1,6 @@
+import icons { Icon }
 import ./keeper
+import ./sound
 import ./theater
 import ./views/controls { Controls }
 import ./views/crazes { FieldGuide, YearPlaque }
@@ -16,6 +18,9 @@ view Page() {
           "Sons inherit dances, daughters inherit tastes. You set the stage, and the females make the matches."
         </p>
       </hgroup>
+      <button class="ghost" aria-pressed={sound.is_on} on.click={sound.toggle()}>
+        <Icon name={if sound.is_on { icons.volume_2 } else { icons.volume_x }}/>"Sound"
+      </button>
     </header>
     <div class="arena">
       <div class="field">
