@@ -31,6 +31,16 @@ small { color: var(--muted-foreground); font-size: 12px; line-height: 1.35; }
 hgroup { gap: 0; }
 hgroup p { color: var(--muted-foreground); }
 
+.legend { display: flex; gap: 12px; margin-right: 12px; color: var(--muted-foreground); }
+.tools { display: flex; flex-wrap: wrap; }
+.alert { margin-bottom: 12px; }
+
+.help { width: min(620px, 100vw - 24px); max-width: none; }
+.help h2 { outline: none; }
+.help h3 { margin: 14px 0 0; font: 700 17px var(--font-heading); }
+.help p, .help ul { margin: 4px 0 0; }
+.help li { margin: 0; }
+
 .chapter { display: grid; gap: 12px; margin-top: 20px; }
 .chapter h2 { font: 700 24px var(--font-heading); }
 

@@ -1,27 +1,23 @@
-import icons { Icon }
+import widgets/dialog
 import ./keeper
-import ./sound
+import ./keeper
 import ./theater
 import ./views/controls { Controls }
 import ./views/crazes { FieldGuide, YearPlaque }
 import ./views/hint { Hint }
+import ./views/masthead { Masthead }
 import ./views/notebook { Notebook }
 import ./views/stack { Stack }
 import ./views/stage { Stage }
 
 view Page() {
   <main>
-    <header class="masthead">
-      <hgroup>
-        <h1>"The Dinosaur Dancing Ground"</h1>
-        <p>
-          "Sons inherit dances, daughters inherit tastes. You set the stage, and the females make the matches."
-        </p>
-      </hgroup>
-      <button class="ghost" aria-pressed={sound.is_on} on.click={sound.toggle()}>
-        <Icon name={if sound.is_on { icons.volume_2 } else { icons.volume_x }}/>"Sound"
-      </button>
-    </header>
+    <Masthead/>
+    if keeper.save_is_unreadable {
+      <p class="alert warning" role="alert">
+        "Your saved flock couldn’t be read, so a wild one has wandered in."
+      </p>
+    }
     <div class="arena">
       <div class="field">
         <Stage>
@@ -34,5 +30,6 @@ view Page() {
     </div>
     <Stack/>
     <FieldGuide/>
+    <dialog.ConfirmDialog/>
   </main>
 }

@@ -1,5 +1,5 @@
 import test_tabs { css, open_tab }
-import ./pages { beads, ground_color, open_sample }
+import ./pages { beads, ground_color, open_sample, pass_a_spring }
 
 with test_tabs
 
@@ -10,3 +10,61 @@ test "a new ground has five patches of earth" {
     expect ground_color(tab, x, y) == "#a9825a"
   }
 }
+
+test "a new flock replaces the old one only if that's confirmed" {
+  tab = open_sample()
+  pass_a_spring(tab)
+  for label in ["Let them dance", "New flock", "Cancel"] { tab.click(label) }
+  expect tab.texts(css(".year")) == ["Spring 2"] and tab.count(css(".edge")) == 1
+  for label in ["New flock", "Start over"] { tab.click(label) }
+  expect tab.is_visible("Let them dance") and tab.count(css(".edge")) == 0
+  tab.reload()
+  expect tab.texts(css(".year")) == ["Spring 1"]
+}
+
+test "the help gives each surface's costs" {
+  tab = open_sample()
+  tab.click("How it works")
+  expect tab.texts(css(".help li")) == [
+    "On earth, a scrape costs 2, a bow 2 and a hop 2.",
+    "On sand, a scrape costs 1, a bow 2 and a hop 3.",
+    "On clay, a scrape costs 3, a bow 1 and a hop 2.",
+    "On moss, a scrape costs 2, a bow 3 and a hop 1.",
+  ]
+  tab.click("Back to the ground")
+  expect tab.count(css(".help")) == 0
+}
+
+test "a damaged save is reported, and a wild flock takes its place" {
+  tab = open_sample()
+  tab.store(:local, "dancing-ground", `{"seed": 1`)
+  tab.reload()
+  expect tab.has_text(css(".alert"), "couldn’t be read")
+  pass_a_spring(tab)
+  expect tab.count(css(".alert")) == 0 and tab.texts(css(".year")) == ["Spring 2"]
+}
+
+test "two tabs share one basket and one stack" {
+  (tab, other) = (open_sample(), open_sample())
+  tab.click("Feed Ash")
+  other.click("Feed Dash")
+  expect tab.is_visible("18 berries in the basket")
+  tab.click("Let them dance")
+  other.click("Let them dance")
+  for label in ["Skip to the matches", "Hatch the eggs"] {
+    tab.click(label)
+    other.click(label)
+  }
+
+  expect tab.texts(css(".edge b")) == ["2", "1"] and other.texts(css(".edge b")) == ["2", "1"]
+  expect beads(tab, ".face") == beads(other, ".face")
+}
+
+test "a spring that couldn't be saved isn't said to be" {
+  tab = open_sample()
+  tab.set_storage_full(true)
+  for label in ["Let them dance", "Skip to the matches"] { tab.click(label) }
+  expect tab.texts(css(".controls small")) == ["This browser couldn’t save the ground."]
+}
+
+test "random clicks break nothing" { open_sample().run_random_steps(60) }

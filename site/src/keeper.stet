@@ -13,8 +13,12 @@ pub live ground = @saved.value.ground
 pub live springs = @saved.value.springs
 pub live seed = @saved.value.seed
 pub live year = @saved.value.year()
+pub live save_is_unreadable = @saved.is_unreadable
+pub live save_has_failed = @saved.has_failed
 
 fn wild_game() -> Game { Game(u32(Random.below(1_000_000_000))) }
+
+pub fn start_over() { @saved.set(wild_game()) }
 
 pub fn feed(who: Who) { @saved.change(game => game.ground.feed(who)) }
 pub fn take_back(who: Who) { @saved.change(game => game.ground.take_back(who)) }

@@ -45,6 +45,14 @@ pub action hurry() {
   }
 }
 
+// This tab or another may start over, which ends whatever the old flock was doing.
+task dismiss_old_flock {
+  restart on keeper.seed
+
+  hurry.stop()
+  close()
+}
+
 task keep_time {
   run while @playing is not none
 

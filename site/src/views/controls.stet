@@ -54,14 +54,20 @@ view Status() {
 
   if theater.hurry.running {
     <strong>"The years are rolling by."</strong>
-    <small>"Patches go by lot, and the dancers share the berries."</small>
+    <small>"Each new flock gets its patches by lot, and the dancers share the berries."</small>
   } else if theater.playing is some(playing) {
     if theater.act == :dancing {
       <strong>"The males are dancing."</strong>
       <small>"A heart flies whenever a female sees a phrase that she likes."</small>
     } else {
       <strong>{favorite_line(playing.spring)}</strong>
-      <small>"The ground is saved as slab {playing.year} of your stack."</small>
+      if keeper.save_has_failed {
+        <small>"This browser couldn’t save the ground."</small>
+      } else {
+        <small>
+          "The ground is saved as " <a href="#stack">"slab {playing.year} of your stack"</a> "."
+        </small>
+      }
     }
   } else {
     <strong class="berries">

@@ -3,7 +3,7 @@ import ../hand
 import ../keeper
 import ../rules/animals { Who }
 import ../rules/patches { Patch }
-import ../rules/steps { cost }
+import ./words { costs_line }
 
 pub view Hint() {
   <p class="plaque hint">
@@ -36,6 +36,5 @@ fn animal_hint(who: Who) -> Text {
 
 fn floor_hint(patch: Patch) -> Text {
   surface = keeper.ground.surfaces[Int(patch)]
-  costs = "a scrape costs {cost(surface, :scrape)}, a bow {cost(surface, :bow)} and a hop {cost(surface, :hop)}"
-  "On {surface.name}, {costs}. Click to lay {surface.next().name}."
+  "{costs_line(surface)} Click to lay {surface.next().name}."
 }

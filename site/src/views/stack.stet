@@ -13,7 +13,7 @@ import ./beads { Beads }
 import ./words { admirers_line, ending_line }
 
 pub view Stack() {
-  <section class="chapter">
+  <section id="stack" class="chapter">
     <hgroup>
       <h2>"The stack of tracks"</h2>
       <p>

@@ -2,6 +2,12 @@
 import ../rules/dancing { Performance }
 import ../rules/patches { Patch, flock_size }
 import ../rules/spring { Spring }
+import ../rules/steps { Surface, cost }
+
+pub fn costs_line(surface: Surface) -> Text {
+  (scrape, bow, hop) = (cost(surface, :scrape), cost(surface, :bow), cost(surface, :hop))
+  "On {surface.name}, a scrape costs {scrape}, a bow {bow} and a hop {hop}."
+}
 
 pub fn ending_line(performance: Performance) -> Text {
   if performance.ran_out() {
