@@ -11,7 +11,7 @@ body { background: light-dark(#f3ead8, #191613); }
 
 main {
   /* The page is no wider than lets the ground and its buttons fit in the window. */
-  max-width: max(1040px, calc((100dvh - 165px) * 1200 / 780 + 486px));
+  max-width: max(1180px, calc((100dvh - 165px) * 1200 / 780 + 486px));
   margin: 0 auto;
   padding: 0 20px 48px;
 }
@@ -36,7 +36,7 @@ hgroup p { color: var(--muted-foreground); }
 .alert { margin-bottom: 12px; }
 
 .help { width: min(620px, 100vw - 24px); max-width: none; }
-.help h2 { outline: none; }
+.help h2 { outline: none; font: 700 24px var(--font-heading); }
 .help h3 { margin: 14px 0 0; font: 700 17px var(--font-heading); }
 .help p, .help ul { margin: 4px 0 0; }
 .help li { margin: 0; }
@@ -151,6 +151,11 @@ hgroup p { color: var(--muted-foreground); }
 }
 
 .points .chosen { background: #c72b5c; color: white; }
+
+@media (width < 1180px) {
+  .controls p { flex-basis: 100%; }
+  .controls button { flex: 1 1 auto; }
+}
 
 @media (width < 940px) {
   main { padding-inline: 8px; }

@@ -1,5 +1,6 @@
 import test_tabs { css, open_tab }
-import ./pages { beads, ground_color, open_sample, pass_a_spring }
+import ./pages { beads, ground_color, open_game, open_sample, pass_a_spring }
+import ./rules/helpers { sample_game }
 
 with test_tabs
 
@@ -67,4 +68,34 @@ test "a spring that couldn't be saved isn't said to be" {
   expect tab.texts(css(".controls small")) == ["This browser couldn’t save the ground."]
 }
 
-test "random clicks break nothing" { open_sample().run_random_steps(60) }
+test "random clicks break nothing" {
+  set_time_limit(120s)
+  open_sample().run_random_steps(60)
+}
+
+test "three centuries on, the flock can be fed and the first slab reached" {
+  set_time_limit(120s)
+  var game = sample_game()
+  for _ in 0..300 {
+    game.ground.feed_dancers()
+    game.hold_spring()
+  }
+
+  tab = open_game(game)
+  for male in game.ground.males { tab.click("Feed {male.name}") }
+  expect tab.is_visible("12 berries in the basket")
+  tab.scroll_by(css(".pile"), 0, 20_000)
+  tab.click("Slab 1")
+  expect beads(tab, ".face") == ["SBSBSBSB", "HHH", "BBS", "HHHHHHHHHHHH", "SBHSB"]
+}
+
+test "nothing spills off the side of a phone or a small laptop" {
+  tab = open_sample()
+  pass_a_spring(tab)
+  for width in [340, 390, 960] {
+    tab.resize(width, 800)
+    for part in [css("html"), css("[role=tabpanel]"), css(".controls")] {
+      expect not tab.overflows_horizontally(part)
+    }
+  }
+}

@@ -5,6 +5,7 @@ import random
 import ../rules/patches { Patch }
 import ../rules/spring { Spring }
 import ../scene/geometry { Point }
+import ../scene/layout { spiral }
 import ../scene/scene { Heart }
 import ./marks { paint_track }
 import ./patch { surface_colors }
@@ -43,10 +44,16 @@ pub fn paint_face(pen: Pen, year: Int, spring: Spring) {
     placed(pen, center.x, center.y, () => {
       oval(pen, "#ffffff40", 0.0, 3.0, track_radius, track_radius)
       oval(pen, "{surface_colors(performance.surface).1}90", 0.0, 0.0, track_radius, track_radius)
-      paint_track(pen, performance.track, track_radius)
+      paint_track(pen, performance.track, spiral_radius(spring.longest_track()))
       caption(pen, performance.name, spring.admirers(patch).size)
     })
   }
+}
+
+// A year of short tracks is magnified, so that its longest one nearly fills a patch.
+pub fn spiral_radius(longest_track: Int) -> F64 {
+  last_mark = spiral(F64(longest_track))
+  track_radius / (last_mark.x.hypot(last_mark.y) + 0.16)
 }
 
 // A dancer's name, and a heart for each female who chose him.

@@ -18,11 +18,7 @@ pub table Patch | label: Str {
   east_nook     | "East Nook"
 }
 
-pub table Lookout | label: Str {
-  west            | "West lookout"
-  middle          | "Middle lookout"
-  east            | "East lookout"
-}
+pub type Lookout = west | middle | east
 
 pub Patch is Json
 pub Lookout is Json

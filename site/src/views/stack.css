@@ -41,7 +41,7 @@
 .face h3 { font: 700 20px var(--font-heading); }
 .face canvas { width: 100%; aspect-ratio: 3 / 2; }
 
-dl { display: grid; grid-template-columns: 76px minmax(0, 1fr); gap: 8px; margin: 0; }
+dl { display: grid; grid-template-columns: 104px minmax(0, 1fr); gap: 8px; margin: 0; }
 dt, dd { display: grid; align-content: start; gap: 2px; margin: 0; }
 dt { color: inherit; font: 700 15px / 16px var(--font-heading); }
 dt small { font-family: var(--font-sans); font-weight: 400; }

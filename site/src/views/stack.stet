@@ -92,7 +92,7 @@ view Face(year: Int, spring: Spring) {
     <dl>
       for patch in Patch.all key patch {
         performance = spring.dancer_on(patch)
-        <dt>{performance.name}<small>"{patch.label}"</small></dt>
+        <dt>{performance.name}<small>"{patch.label}, {performance.surface.name}"</small></dt>
         <dd>
           <Beads steps={performance.track}/>
           <small>"{ending_line(performance)} {admirers_line(spring, patch)}"</small>

@@ -13,7 +13,7 @@ fn tracks_on_face(tab: BrowserTab) -> List<Text> {
   Patch.all.map(
     patch => List
       .filled_by(14, step => {
-        spot = (slab.track_center(patch) + layout.spiral(F64(step)) * 118.0) * scale
+        spot = (slab.track_center(patch) + layout.spiral(F64(step)) * slab.spiral_radius(5)) * scale
         letter_of(hex(tab.color_at(picture, spot.x, spot.y)))
       })
       .join("")
