@@ -25,6 +25,10 @@ pub fn perform(name: Str, dance: Dance, energy: Size, surface: Surface) -> Perfo
   claim result.name == name and result.dance == dance
   claim result.energy == energy and result.surface == surface
 
+  // Whatever the ground, no step comes free, and a male with plenty of energy is never cut short.
+  claim result.track.size <= energy
+  claim if energy >= 3 * dance.size { result.track == dance }
+
   var track = List<Step>(), left: Int = energy
   for step in dance {
     if cost(surface, step) > left { break }

@@ -14,6 +14,13 @@ pub fn Taste.phrases(self) -> [Phrase; 2] { [@from_mother, @from_father] }
 
 // Each time that one of her phrases is danced, she gives a point for each step in it.
 pub fn Taste.score(self, steps: [Step]) -> Int {
+  claim result == points_for(@from_mother, steps) + points_for(@from_father, steps)
+
+  // She's never won over by a dance with none of her phrases, nor left cold by one that has any.
+  claim (result > 0) == any at in 0..steps.size {
+    appears_at(@from_mother, steps, at) or appears_at(@from_father, steps, at)
+  }
+
   sightings(@from_mother, steps) * @from_mother.size
     + sightings(@from_father, steps) * @from_father.size
 }
@@ -32,6 +39,7 @@ pub fn Taste.enjoys(self, steps: [Step], at: Int) -> Bool {
 // How many times the phrase appears. Appearances may overlap.
 fn sightings(phrase: Phrase, steps: [Step]) -> Int {
   claim 0 <= result <= steps.size
+  claim (result > 0) == any at in 0..steps.size { appears_at(phrase, steps, at) }
   claim result == range_list(0, steps.size).count(at => appears_at(phrase, steps, at))
 
   var found = 0
@@ -40,6 +48,10 @@ fn sightings(phrase: Phrase, steps: [Step]) -> Int {
   }
 
   found
+}
+
+spec fn points_for(phrase: [Step], steps: [Step]) -> Int {
+  range_list(0, steps.size).count(at => appears_at(phrase, steps, at)) * phrase.size
 }
 
 spec fn appears_at(phrase: [Step], steps: [Step], at: Int) -> Bool {
