@@ -60,9 +60,9 @@ pub fn spiral_radius(longest_track: Int) -> F64 {
 fn caption(pen: Pen, name: Str, admirer_count: Int) {
   write(pen, carving, "700 22px Georgia, serif", name, 0.0, track_radius + 20.0)
   for heart in 0..admirer_count {
-    turn = -0.8 + 0.22 * (F64(heart) - F64(admirer_count - 1) / 2.0)
+    turn = 0.22 * (F64(heart) - F64(admirer_count - 1) / 2.0)
     paint_heart(pen, Heart {
-      spot: Point(turn.cos(), turn.sin()) * (track_radius + 8.0),
+      spot: Point(turn.cos(), turn.sin()) * (track_radius + 2.0),
       size: 0.9,
     })
   }

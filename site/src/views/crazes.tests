@@ -1,5 +1,6 @@
 import test_tabs { css }
-import ../pages { beads, open_sample, pass_a_spring }
+import ../pages { beads, open_game, open_sample, pass_a_spring }
+import ../rules/helpers { sample_game, sample_ground }
 
 with test_tabs
 
@@ -16,4 +17,18 @@ test "a craze enters the guide when its dancing ends, and stays after it has pas
   expect tab.is_visible("Field guide: 1 of 14 crazes seen")
   expect tab.texts(css(".seen small")) == ["First seen in spring 1"]
     and beads(tab, ".seen") == ["HHHHHH"]
+}
+
+test "a craze isn't new in its second year, except in a replay of its first" {
+  var game = sample_game()
+  for _ in 0..2 {
+    game.ground = sample_ground()
+    for _ in 0..2 { game.ground.feed(:male(3)) }
+    game.hold_spring()
+  }
+
+  tab = open_game(game)
+  expect tab.texts(css(".fashion")) == ["Craze: The Pogo"]
+  for label in ["Slab 1", "Watch again"] { tab.click(label) }
+  expect tab.texts(css(".fashion")) == ["Craze: The Pogo New!"]
 }

@@ -1,5 +1,5 @@
 import test_tabs { css }
-import ../pages { beads, ground_color, open_sample }
+import ../pages { beads, ground_color, open_sample, pass_a_spring }
 
 with test_tabs
 
@@ -63,4 +63,12 @@ test "each female is listed with her phrases and the males that she'll watch" {
   ]
   for _ in 0..3 { tab.click("Feed Briar") }
   expect tab.is_disabled("Feed Briar") and tab.is_visible("17 berries in the basket")
+}
+
+test "a daughter's row names her mother and the male whom she chose" {
+  tab = open_sample()
+  pass_a_spring(tab)
+  tab.click("Females and tastes")
+  expect tab.is_visible("Daughter of Alder and Dash.")
+    and tab.is_visible("Daughter of Fern and Ember.")
 }

@@ -78,3 +78,16 @@ test "watching an old spring again changes nothing" {
   expect tab.texts(css(".year")) == ["Spring 3"] and tab.is_visible("19 berries in the basket")
   expect tab.stored(:local, "dancing-ground") == saved
 }
+
+test "a slab has a heart beside each track for every female who chose it" {
+  tab = open_sample()
+  pass_a_spring(tab)
+  scale = tab.bounding_box(css(".face canvas")).width / face_width
+  hearts = Patch.all.map(patch => [-0.33, -0.22, -0.11, 0.0, 0.11, 0.22, 0.33].count(turn => {
+    center = slab.track_center(patch)
+    (x, y) = (center.x + 120.0 * turn.cos(), center.y + 120.0 * turn.sin())
+    hex(tab.color_at(css(".face canvas"), x * scale, y * scale)) == "#ee4477"
+  }))
+
+  expect hearts == [2, 2, 2, 1, 1]
+}

@@ -94,3 +94,12 @@ test "pointing at a female lights the patches that she watches, and her phrases"
   // Fern likes SBH and HH, which Basalt, Dash and Ember have.
   expect tab.texts(css(".animal .bead:not(.faded)")).join("") == "HHH" + "H".repeat(12) + "SBH"
 }
+
+test "a finger can carry a male sideways" {
+  tab = open_sample()
+  scale = tab.bounding_box(css("#ground")).width / 1200.0
+  tab.finger_down(css("#ground"), 380.0 * scale, 490.0 * scale)
+  tab.finger_move(css("#ground"), 830.0 * scale, 490.0 * scale)
+  tab.finger_up()
+  expect order(tab) == "Ash Cinder Basalt Dash Ember Flint Gravel Hob"
+}

@@ -1,0 +1,9 @@
+import ../rules/helpers { spring_of }
+
+expect listed(["Ash"]) == "Ash"
+expect listed(["Ash", "Dash", "Hob"]) == "Ash, Dash and Hob"
+
+test "the headline tells a clean sweep from a plain win" {
+  expect favorite_line(spring_of(["hhsbbss", "sh", "sh", "sh", "sh"])) == "Every female chose Ash!"
+  expect favorite_line(spring_of(["hh", "sh", "sh", "sh", "sh"])) == "Ash won 5 of the 8 females."
+}
