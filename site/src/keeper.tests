@@ -1,0 +1,45 @@
+import json
+import test_tabs { BrowserTab, css }
+import ./pages { open_sample, pass_a_spring }
+import ./scene/layout
+
+with test_tabs
+
+// Elm chose Flint in this game, which was saved when the middle females gave ties to the Mound.
+const old_save: Str = embed "old_save.json"
+
+fn open_old_save() -> BrowserTab {
+  tab = open_sample()
+  tab.store(:local, "dancing-ground", old_save)
+  tab.reload()
+  tab
+}
+
+test "an old save opens, and its slab keeps the matches that were really made" {
+  tab = open_old_save()
+  expect tab.count(css(".alert")) == 0 and tab.texts(css(".year")) == ["Spring 2"]
+  expect tab.texts(css(".face dd small"))[0] == "Danced all 5 steps. Chosen by Alder and Elm."
+  for label in ["Watch again", "Skip to the matches", "Females and tastes"] { tab.click(label) }
+  expect tab.texts(css(".notebook .match"))[4] == "Chose Flint · 1 nest"
+  expect tab.texts(css(".chosen"))[4] == "Flint 2"
+}
+
+test "a female in an old spring walks to the male whom she really chose" {
+  show = Show { year: 1, spring: json.decode<Game>(old_save).springs[0] }
+  elm = show.scene_at(show.closing_beat()).actors.first_where(actor => actor.name == "Elm")
+    else panic("she isn't there")
+  nearest = Patch.all.min_by(patch => {
+    gap = elm.spot - layout.center_of(patch)
+    gap.x.hypot(gap.y)
+  })
+
+  expect nearest == :mound
+}
+
+test "a new spring is saved on top of an old one, which stays as it was" {
+  tab = open_old_save()
+  pass_a_spring(tab)
+  stack = json.decode<Game>(tab.stored(:local, "dancing-ground") else "").springs
+  expect stack.size == 2 and stack[0] == json.decode<Game>(old_save).springs[0]
+  expect stack[0].verdicts[4].choice == :mound
+}
