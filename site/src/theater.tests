@@ -1,5 +1,6 @@
 import test_tabs { becomes_true, css, wait }
-import ./pages { ground_color, letter_of, open_sample, pass_a_spring }
+import ./pages { ground_color, letter_of, open_game, open_sample, pass_a_spring }
+import ./rules/helpers { elms_tie }
 import ./scene/layout
 
 with test_tabs
@@ -44,6 +45,13 @@ test "each female's points are shown for just the dances that she watched" {
   expect tab.texts(css(".chosen"))[..3] == ["Dash 37", "Ash 8", "Basalt 0"]
   matches = tab.texts(css(".notebook .match"))
   expect matches[2] == "Chose Basalt · 0 nests" and matches[7] == "Chose Cinder · 2 nests"
+}
+
+test "a tied female takes the dancer in front of her, and her points are listed nearest first" {
+  tab = open_game(elms_tie())
+  for label in ["Females and tastes", "Let them dance", "Skip to the matches"] { tab.click(label) }
+  expect tab.texts(css(".notebook .match"))[4] == "Chose Gravel · 1 nest"
+  expect tab.texts(css(".points"))[4] == "Gravel 2 Basalt 0 Flint 2"
 }
 
 test "the marks on a patch are the steps that were danced, in order" {

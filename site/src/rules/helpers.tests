@@ -60,3 +60,26 @@ pub fn spring_of(dances: [Text]) -> Spring {
   ground.feed_dancers()
   Spring.held_on(ground)
 }
+
+// An unfed flock on earth, with a dance for each patch. Every female likes HH and BB.
+pub fn like_minded_ground(dances: [Str]) -> Ground {
+  sample = sample_ground()
+  Ground(
+    List.filled_by(8, place => male(sample.males[place].name, dances[place % 5])),
+    sample.females.map(it => female(it.name, "hh", "bb")),
+    sample.surfaces,
+  )
+}
+
+// Elm, the fifth female, will give 2 points both to Flint on the Mound and to Gravel on East Ring.
+pub fn elms_tie() -> Game {
+  sample = sample_ground()
+  males: List<Male> = [
+    male("Flint", "shhbb"), male("Basalt", "bhbh"), male("Gravel", "shhbbh"), male("Dash", "ss"),
+    male("Ember", "ss"), male("Ash", "ss"), male("Cinder", "ss"), male("Hob", "ss"),
+  ]
+  var females = sample.females, game = Game(1)
+  females[4] = female("Elm", "bb", "sbb")
+  game.ground = Ground(males, females, sample.surfaces)
+  game
+}
