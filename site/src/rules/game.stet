@@ -3,7 +3,7 @@ import json { Json }
 import random
 import ./ground { Ground }
 import ./nesting { first_flock, next_flock }
-import ./spring { Spring, is_record_of }
+import ./spring { Spring, is_record_of, ties_go_to_the_nearest }
 
 pub type Game { pub readonly seed: u32, pub ground: Ground, pub readonly springs: List<Spring> }
 
@@ -20,6 +20,7 @@ pub fn Game.hold_spring(edit self) {
   // The stack gains a true record of this spring, and no earlier year is lost or changed.
   claim @springs.size == old @springs.size + 1
   claim is_record_of(@springs[old @springs.size], old @ground)
+  claim ties_go_to_the_nearest(@springs[old @springs.size])
   claim every at, spring in old @springs { identical(@springs[at], spring) }
 
   spring = Spring.held_on(@ground)
