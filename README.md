@@ -32,6 +32,8 @@ These are proved for every flock, in site/src/rules.
 - **A female chooses only among dances that she watched.** Her choice is one of the three patches in
   view of where she stands, and she scored none of them higher. Nothing out of her sight can sway
   her, and nor can steps that a male never reached.
+- **A tie goes to the nearest dancer.** Of those whom she watched and scored highest, she chooses the
+  one whose patch has its middle nearest to where she stands in the picture.
 - **She scores by her own preferred sequences.** Each appearance of one of her two phrases earns a
   point for each step in it, and nothing else earns any.
 - **A male stops when his energy runs out.** He never spends more than he has, and stops early only
@@ -46,7 +48,8 @@ These are only tested.
 - The figures that those rules use: each step's cost, a berry's energy and who can see which patch.
 - That the dancers act out their tracks, and that the marks, slabs, lists and scores show them.
 - Writing the stack to the browser and reading it back, and refusing a save that breaks a rule.
-- Breaking ties, sharing out the nests, inheritance, and naming the craze.
+- That the three whom a female watches are listed nearest first.
+- Sharing out the nests, inheritance, and naming the craze.
 - The pointer, the keys, two tabs at once and narrow screens.
 
 A test runs a spring with the sound on, but nothing checks how it sounds.
@@ -68,6 +71,7 @@ that's playing, and hand.stet the pointer.
 
 A saved spring is checked against the rules as it's read. So a change to the steps' costs, the
 scoring or the lookouts' views would make old saves unreadable, unless it comes with a migration.
+The rule for ties binds only new springs: a saved one keeps its matches, however its ties went.
 
 The page uses Stet's look, icons, dialog, tabs and extra/sortable. It leaves these parts:
 

@@ -22,6 +22,7 @@ test "an old save opens, and its slab keeps the matches that were really made" {
   for label in ["Watch again", "Skip to the matches", "Females and tastes"] { tab.click(label) }
   expect tab.texts(css(".notebook .match"))[4] == "Chose Flint · 1 nest"
   expect tab.texts(css(".chosen"))[4] == "Flint 2"
+  expect tab.texts(css(".points"))[4] == "Gravel 2 Basalt 0 Flint 2"
 }
 
 test "a female in an old spring walks to the male whom she really chose" {

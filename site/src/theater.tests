@@ -36,8 +36,8 @@ test "each female's points are shown for just the dances that she watched" {
     "Basalt 7 Dash 37 Ash 0",
     "Basalt 0 Dash 0 Ash 8",
     "Basalt 0 Dash 0 Ash 0",
-    "Ash 0 Basalt 4 Cinder 0",
-    "Ash 0 Basalt 0 Cinder 5",
+    "Basalt 4 Cinder 0 Ash 0",
+    "Cinder 5 Basalt 0 Ash 0",
     "Cinder 0 Ember 3 Ash 0",
     "Cinder 0 Ember 0 Ash 6",
     "Cinder 0 Ember 0 Ash 0",

@@ -1,7 +1,8 @@
 // How a female picks her mate.
+import ../scene/layout { is_nearer }
 import ./animals { FemaleMeal }
 import ./dancing { Performance }
-import ./patches { Lookout, Patch, patch_count }
+import ./patches { Lookout, Patch, Place, lookout_at, patch_count, watched_from }
 import ./taste { Taste }
 
 // One performance for each patch, in the patches' order.
@@ -21,12 +22,27 @@ pub fn is_her_best(taste: Taste, lookout: Lookout, program: Program, choice: Pat
   })
 }
 
-// A tie goes to the nearest of the dancers.
-pub fn choose(taste: Taste, lookout: Lookout, program: Program) -> Patch {
-  claim is_her_best(taste, lookout, program, result)
+// Her choice is nearer to her than any other dancer whom she scored highest.
+pub spec fn is_nearest_of_her_best(
+  taste: Taste,
+  place: Place,
+  program: Program,
+  choice: Patch,
+) -> Bool {
+  every rival: Patch {
+    if rival != choice and is_her_best(taste, lookout_at(place), program, rival) {
+      is_nearer(place, choice, rival)
+    }
+  }
+}
 
-  var best = lookout.view()[0]
-  for patch in lookout.view() {
+pub fn choose(taste: Taste, place: Place, program: Program) -> Patch {
+  claim is_her_best(taste, lookout_at(place), program, result)
+  claim is_nearest_of_her_best(taste, place, program, result)
+
+  proof layout.watched_nearest_first(place)
+  var best = watched_from(place)[0]
+  for patch in watched_from(place) {
     if score(taste, program, patch) > score(taste, program, best) { best = patch }
   }
 
@@ -35,12 +51,10 @@ pub fn choose(taste: Taste, lookout: Lookout, program: Program) -> Patch {
 
 // Nothing sways her but the steps that she saw. A dance out of her sight doesn't, and nor does a
 // male's name, his food or the part of his dance that he didn't reach.
-pub proof fn only_what_she_saw_counts(
-  taste: Taste,
-  lookout: Lookout,
-  one: Program,
-  other: Program,
-) {
-  require every patch in lookout.view() { one[Int(patch)].track == other[Int(patch)].track }
-  claim choose(taste, lookout, one) == choose(taste, lookout, other)
+pub proof fn only_what_she_saw_counts(taste: Taste, place: Place, one: Program, other: Program) {
+  require every patch in lookout_at(place).view() {
+    one[Int(patch)].track == other[Int(patch)].track
+  }
+
+  claim choose(taste, place, one) == choose(taste, place, other)
 }

@@ -23,7 +23,7 @@ pub type Lookout = west | middle | east
 pub Patch is Json
 pub Lookout is Json
 
-// The patches that are watched from here, nearest first.
+// The patches that are watched from here, in no particular order.
 pub fn Lookout.view(self) -> [Patch; 3] {
   match self {
     :west => [:west_ring, :west_nook, :mound]
@@ -36,6 +36,18 @@ pub table lookout_at(place: Place) -> Lookout {
   0..=2 => :west
   3..=4 => :middle
   else  => :east
+}
+
+// The patches that the female in this place watches, nearest first.
+pub table watched_from(place: Place) -> [Patch; 3] {
+  0..=2 => [:west_ring, :west_nook, :mound]
+  3     => [:west_ring, :east_ring, :mound]
+  4     => [:east_ring, :west_ring, :mound]
+  else  => [:east_ring, :east_nook, :mound]
+}
+
+claim every place: Place {
+  is_permutation(watched_from(place), lookout_at(place).view())
 }
 
 // The first five males have a patch each, and the rest wait in the wings.

@@ -1,10 +1,9 @@
 // The record of one spring: what each male danced, and whom each female chose.
 import json { Json }
-import ../scene/layout
-import ./choosing { Program, Verdict, choose, is_her_best }
+import ./choosing { Program, Verdict, choose, is_her_best, is_nearest_of_her_best }
 import ./dancing { Performance }
 import ./ground { Ground }
-import ./patches { Patch, Place, flock_size, lookout_at, patch_count }
+import ./patches { Patch, flock_size, lookout_at, patch_count }
 
 // One verdict for each female, in the order of their places.
 type Verdicts = List<Verdict> where it.size == flock_size
@@ -30,7 +29,7 @@ pub fn Spring.held_on(ground: Ground) -> Spring {
       taste,
       berries: female.berries,
       lookout,
-      choice: choose(taste, lookout, program),
+      choice: choose(taste, place, program),
     }
   })
 
@@ -57,22 +56,11 @@ pub spec fn is_record_of(spring: Spring, ground: Ground) -> Bool {
   males_match and females_match
 }
 
-// Any other dancer whom a female scored highest is further from her, in the picture, than her mate.
 // This can't be a claim of the type, since a save may hold springs that broke ties another way.
 pub spec fn ties_go_to_the_nearest(spring: Spring) -> Bool {
   every place, verdict in spring.verdicts {
-    every rival in verdict.lookout.view() {
-      if rival != verdict.choice
-          and is_her_best(verdict.taste, verdict.lookout, spring.program, rival) {
-        squared_distance(place, verdict.choice) < squared_distance(place, rival)
-      }
-    }
+    is_nearest_of_her_best(verdict.taste, place, spring.program, verdict.choice)
   }
-}
-
-spec fn squared_distance(place: Place, patch: Patch) -> F64 {
-  gap = layout.center_of(patch) - layout.female_spot(place)
-  gap.x * gap.x + gap.y * gap.y
 }
 
 pub fn Spring.dancer_on(self, patch: Patch) -> read Performance { @program[Int(patch)] }

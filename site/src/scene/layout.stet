@@ -1,7 +1,7 @@
 // Where everything stands in the picture of the ground.
 import math { pi, tau }
 import ../rules/animals { Who }
-import ../rules/patches { Patch, Place, patch_at, patch_count }
+import ../rules/patches { Patch, Place, patch_at, patch_count, watched_from }
 import ./geometry { Point }
 
 pub const width = 1200.0
@@ -33,6 +33,17 @@ pub fn male_spot(place: Place) -> Point {
 pub fn female_spot(place: Place) -> Point {
   x = [84.0, 210.0, 336.0, 536.0, 664.0, 864.0, 990.0, 1116.0][place]
   Point(x, 700.0)
+}
+
+// Whether the middle of one patch is nearer than another's to the female in this place.
+pub spec fn is_nearer(place: Place, one: Patch, other: Patch) -> Bool {
+  (near, far) = (center_of(one) - female_spot(place), center_of(other) - female_spot(place))
+  near.x * near.x + near.y * near.y < far.x * far.x + far.y * far.y
+}
+
+pub proof fn watched_nearest_first(place: Place) {
+  spec watched = watched_from(place)
+  claim is_nearer(place, watched[0], watched[1]) and is_nearer(place, watched[1], watched[2])
 }
 
 pub fn tag_spot(who: Who) -> Point {

@@ -5,7 +5,7 @@ import ../hand
 import ../keeper
 import ../rules/animals { Female, Male, Who }
 import ../rules/dancing { Performance }
-import ../rules/patches { Patch, Place, flock_size, lookout_at, patch_at }
+import ../rules/patches { Patch, Place, flock_size, patch_at, watched_from }
 import ../rules/steps { Surface }
 import ../rules/taste { Taste }
 import ./beads { Beads, Likes }
@@ -109,7 +109,7 @@ pub view FemaleRoster() {
 }
 
 view FemaleRow(female: Female, place: Place) {
-  live watched = lookout_at(place).view().map(patch => keeper.ground.males[Int(patch)].name)
+  live watched = watched_from(place).map(patch => keeper.ground.males[Int(patch)].name)
 
   <div class="animal">
     <div class="headline">

@@ -57,8 +57,8 @@ test "each female is listed with her phrases and the males that she'll watch" {
   expect beads(tab, ".notebook")[..4] == ["HH", "HHH", "SB", "BS"]
   expect tab.texts(css(".outlook"))[2..6] == [
     "Will watch Basalt, Dash and Ash.",
-    "Will watch Ash, Basalt and Cinder.",
-    "Will watch Ash, Basalt and Cinder.",
+    "Will watch Basalt, Cinder and Ash.",
+    "Will watch Cinder, Basalt and Ash.",
     "Will watch Cinder, Ember and Ash.",
   ]
   for _ in 0..3 { tab.click("Feed Briar") }

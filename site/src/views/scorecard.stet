@@ -1,8 +1,7 @@
 // The notebook's lists while a spring is playing. They keep pace with the dancers.
-import ../rules/choosing { Verdict }
 import ../rules/dancing { Performance }
 import ../rules/nesting { nests_of }
-import ../rules/patches { Patch, flock_size }
+import ../rules/patches { Patch, Place, flock_size, watched_from }
 import ../rules/spring { Spring }
 import ../theater
 import ./beads { Beads, Likes }
@@ -50,16 +49,18 @@ pub view FemaleScores(spring: Spring) {
               </p>
             }
           </div>
-          <Points spring={spring} verdict={verdict}/>
+          <Points spring={spring} place={place}/>
         </div>
       </li>
     }
   </ul>
 }
 
-view Points(spring: Spring, verdict: Verdict) {
+view Points(spring: Spring, place: Place) {
+  verdict = spring.verdicts[place]
+
   <ul class="points" aria-label="The points that {verdict.name} gave">
-    for patch in verdict.lookout.view() key patch {
+    for patch in watched_from(place) key patch {
       performance = spring.dancer_on(patch)
       <li class.chosen={theater.act != :dancing and patch == verdict.choice}>
         "{performance.name} "

@@ -5,5 +5,5 @@ expect listed(["Ash", "Dash", "Hob"]) == "Ash, Dash and Hob"
 
 test "the headline tells a clean sweep from a plain win" {
   expect favorite_line(spring_of(["hhsbbss", "sh", "sh", "sh", "sh"])) == "Every female chose Ash!"
-  expect favorite_line(spring_of(["hh", "sh", "sh", "sh", "sh"])) == "Ash won 5 of the 8 females."
+  expect favorite_line(spring_of(["hh", "sh", "sh", "sh", "sh"])) == "Ash won 4 of the 8 females."
 }
