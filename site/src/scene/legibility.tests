@@ -1,8 +1,13 @@
-// Reads the picture of the matches as a keeper would.
+// Reads the picture of the matches as a keeper would. The sizes here are taken from the painters,
+// and not from the room that the scene leaves for things.
+import random { Rng }
+import ../rules/animals { Who }
 import ../rules/ground { Ground }
-import ../rules/helpers { like_minded_ground }
-import ../rules/patches { Patch }
+import ../rules/helpers { like_minded_ground, liking, spell }
+import ../rules/nesting { nests_of }
+import ../rules/patches { Patch, lookout_at }
 import ../rules/spring { Spring }
+import ../rules/steps { Surface }
 import ./geometry { Point }
 import ./layout
 import ./scene { Actor, Scene }
@@ -19,6 +24,11 @@ fn length(gap: Point) -> F64 { gap.x.hypot(gap.y) }
 
 fn nearest_patch(spot: Point) -> Patch? {
   Patch.all.min_by(patch => length(spot - layout.center_of(patch)))
+}
+
+fn is_on(spot: Point, patch: Patch) -> Bool {
+  gap = spot - layout.center_of(patch)
+  gap.x.hypot(gap.y / layout.slant) < layout.radius_of(patch)
 }
 
 fn is_at_feet(spot: Point, female: Actor) -> Bool {
@@ -53,5 +63,118 @@ test "West Ring's admirers don't stand on each other, or under West Nook's name"
   for at, female in females {
     expect females[..at].all(other => length(other.spot - female.spot) > 90.0)
     expect length(female.spot - layout.tag_spot(:male(3))) > 130.0
+  }
+}
+
+type Kind = head | body | nest | her_name | his_name | bar | heart
+
+// A rectangle around something that's drawn. An animal's own head and body may meet.
+type Part { kind: Kind, middle: Point, half: Point, animal: Who? = none }
+
+// The widest names, such as Heather, come to this in a wide font.
+const widest_tag = 96.0
+
+fn parts_of(picture: Scene) -> List<Part> {
+  var parts = picture.actors.flat_map(head_and_body)
+  for spot in picture.nests {
+    parts.push(Part { kind: :nest, middle: spot - Point(0.0, 2.0), half: Point(13.0, 8.5) })
+  }
+
+  for heart in picture.hearts {
+    parts.push(Part { kind: :heart, middle: heart.spot, half: Point(12.0, 11.5) * heart.size })
+  }
+
+  for tag in picture.tags {
+    kind = if tag.energy_share is none { Kind.her_name } else { Kind.his_name }
+    parts.push(Part { kind, middle: tag.spot, half: Point(widest_tag / 2.0, 12.0) })
+    if tag.energy_share is none { continue }
+    parts.push(Part { kind: :bar, middle: tag.spot + Point(0.0, 20.0), half: Point(40.5, 4.5) })
+  }
+
+  parts
+}
+
+// Follows the joints from the hip, up the neck and out along the snout.
+fn head_and_body(actor: Actor) -> List<Part> {
+  (lean, bend) = (actor.pose.lean, actor.pose.lean + actor.pose.nod)
+  hip = Point(0.0, actor.pose.crouch - 42.0)
+  face = hip + turned(17.0, -9.0, lean) + turned(12.0, -39.0, bend) + turned(9.0, 0.0, 0.38 * bend)
+  facing = if actor.faces_left { -1.0 } else { 1.0 }
+  [(Kind.head, face, Point(21.0, 15.0)), (Kind.body, hip, Point(29.0, 21.0))].map(
+    ((kind, at, half)) => Part {
+      kind,
+      middle: actor.spot + Point(facing * at.x, at.y) * actor.scale(),
+      half: half * actor.scale(),
+      animal: actor.who,
+    }
+  )
+}
+
+fn turned(x: F64, y: F64, angle: F64) -> Point {
+  Point(x * angle.cos() - y * angle.sin(), x * angle.sin() + y * angle.cos())
+}
+
+fn Part.belongs_to_male(self) -> Bool { @animal is some(:male(_)) or @kind is :his_name | :bar }
+
+fn Part.covers(self, other: Part) -> Bool {
+  // The males and their names are wherever the dancing left them.
+  if @belongs_to_male() and other.belongs_to_male() { return false }
+  if @animal is not none and @animal == other.animal { return false }
+  (gap, reach) = (@middle - other.middle, @half + other.half)
+  gap.x.abs() < reach.x and gap.y.abs() < reach.y
+}
+
+// Each male loops a phrase of his own, for any length, so a female's taste settles her choice.
+// Often most of those who can see one male like his.
+fn any_ground(edit rng: Rng) -> Ground {
+  phrases = ["ss", "bb", "hh", "sb", "sh"]
+  plain = like_minded_ground(phrases)
+  var males = plain.males, females = plain.females
+  for place in 0..8 {
+    males[place].genes.dance = spell(phrases[place % 5].repeat(24).first_bytes(2 + rng.below(47)))
+  }
+
+  (star, pull) = (Patch.all[rng.below(5)], 1.5 * rng.float())
+  for place in 0..8 {
+    watched = lookout_at(place).view()
+    mate = if watched.has(star) and rng.float() < pull { star } else { watched[rng.below(3)] }
+    females[place].genes.taste = liking(phrases[Int(mate)], phrases[Int(mate)])
+  }
+
+  var ground = Ground(males, females, List.filled_by(5, _ => Surface.all[rng.below(4)]))
+  for _ in 0..8 {
+    who = if rng.below(3) == 0 { Who.female(rng.below(8)) } else { Who.male(rng.below(5)) }
+    for _ in 0..rng.below(9) { ground.feed(who) }
+  }
+
+  ground
+}
+
+test "in any picture of the matches, nothing is covered or cut off" (seed: u32) {
+  var rng = random.new(seed)
+  ground = any_ground(edit rng)
+  parts = parts_of(last_picture(ground, beats_later: 30.0 * rng.float()))
+  for at, part in parts {
+    expect parts[..at].filter(other => part.covers(other)).map(other => (part.kind, other.kind))
+      == []
+    expect part.half.x <= part.middle.x <= layout.width - part.half.x
+    expect part.half.y <= part.middle.y <= layout.height - part.half.y
+  }
+}
+
+test "any picture of the matches shows each female's name, her nests and her mate" (seed: u32) {
+  var rng = random.new(seed)
+  ground = any_ground(edit rng)
+  (spring, picture) = (Spring.held_on(ground), last_picture(ground))
+  for place, verdict in spring.verdicts {
+    female = females_in(picture)[place]
+    tags = picture.tags.filter(tag => is_at_feet(tag.spot, female))
+    expect tags.map(tag => tag.name) == [verdict.name]
+    expect picture.nests.count(nest => is_at_feet(nest, female)) == nests_of(place, spring)
+    expect Patch.all.all(patch => patch == verdict.choice or not is_on(female.spot, patch))
+
+    // The Mound is hemmed in by the other patches, so a crowd there may spread toward them.
+    is_in_crowd = verdict.choice == :mound and spring.admirers(:mound).size >= 5
+    expect is_in_crowd or nearest_patch(female.spot) == verdict.choice
   }
 }
