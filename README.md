@@ -18,8 +18,9 @@ It's a web page written in Stet, whose pages are experimental. It has been tried
 2. **Set the stage.** Drag five of the eight males onto the patches, and click a patch to lay sand,
    clay or moss, each of which makes one step easier and another harder. Point at a female to see
    whom she'll watch. The lists beside the ground let you feed and stage by keyboard too.
-3. **Let them dance.** The females choose, and their eggs hatch into next spring's flock. Or run ten
-   springs at once.
+3. **Let them dance.** The females choose, and their eggs hatch into next spring's flock. Each walks
+   to her mate, with her nests at her feet and her name in the same color as his. Or run ten springs
+   at once.
 4. **Dig through the stack.** Each year's ground becomes a slab that you can open and watch again.
    The field guide has 14 crazes to coax out of the flock.
 
@@ -47,6 +48,8 @@ These are only tested.
 
 - The figures that those rules use: each step's cost, a berry's energy and who can see which patch.
 - That the dancers act out their tracks, and that the marks, slabs, lists and scores show them.
+- That the picture of the matches shows each female's name, mate and nests, and that nothing of hers
+  covers a head, a nest, a name or an energy bar.
 - Writing the stack to the browser and reading it back, and refusing a save that breaks a rule.
 - That the three whom a female watches are listed nearest first.
 - Sharing out the nests, inheritance, and naming the craze.
@@ -58,6 +61,9 @@ A test runs a spring with the sound on, but nothing checks how it sounds.
 
 - Each spring has a whole new generation, of eight males and eight females.
 - A female always chooses someone. A tie goes to the nearest dancer, even if she liked none.
+- Admirers gather wherever there's room around their mate, and the males in the wings walk off. A
+  crowd at the Mound may spread toward the other patches, or stand in front of a tail. Names may
+  cross while the females are still walking.
 - Appearances of a phrase may overlap, so three hops hold "hop, hop" twice.
 - A male's energy has run out when he can't pay for his next step, even if a little is left.
 - Both sexes carry a dance and a taste, which lets the two spread together.

@@ -37,6 +37,6 @@ pub fn hold_spring() -> Show {
   @saved.change(game => {
     onlookers = game.ground.males[patch_count..].list()
     game.hold_spring()
-    Show { year: game.springs.size, spring: game.springs[game.springs.size - 1], onlookers }
+    Show(game.springs.size, game.springs[game.springs.size - 1], onlookers)
   })
 }

@@ -26,7 +26,7 @@ test "an old save opens, and its slab keeps the matches that were really made" {
 }
 
 test "a female in an old spring walks to the male whom she really chose" {
-  show = Show { year: 1, spring: json.decode<Game>(old_save).springs[0] }
+  show = Show(1, json.decode<Game>(old_save).springs[0])
   elm = show.scene_at(show.closing_beat()).actors.first_where(actor => actor.name == "Elm")
     else panic("she isn't there")
   nearest = Patch.all.min_by(patch => {

@@ -22,7 +22,7 @@ pub fn begin_spring() {
 
 pub fn replay(year: Int, spring: Spring) {
   hurry.stop()
-  @playing = Show { year, spring }
+  @playing = Show(year, spring)
   @is_replay = true
   @beat = opening_beat
 }

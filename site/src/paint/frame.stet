@@ -13,7 +13,10 @@ pub fn paint_frame(pen: Pen, scene: Scene) {
   }
 
   for (eye, patch) in scene.sight_lines { paint_sight_line(pen, eye, patch) }
-  for actor in scene.actors.sorted_by(actor => actor.spot.y) { paint_dinosaur(pen, actor) }
+  for actor in scene.actors.sorted_by(actor => (actor.is_in_front, actor.spot.y)) {
+    paint_dinosaur(pen, actor)
+  }
+
   for nest in scene.nests { paint_nest(pen, nest) }
   for tag in scene.tags { paint_tag(pen, tag) }
   for heart in scene.hearts { paint_heart(pen, heart) }

@@ -1,5 +1,6 @@
 // The name tag under each animal.
 import browser
+import ../rules/patches { Patch }
 import ../rules/steps { Step }
 import ../rules/taste { Taste }
 import ../scene/scene { Tag }
@@ -8,17 +9,27 @@ import ./pen { Pen, line, oval, placed, rounded_box, step_color, write }
 const bead_width = 18.0
 const name_font = "600 16px system-ui, sans-serif"
 
+// The color that a chosen male shares with his admirers, and an ink that can be read on it.
+table party_colors(patch: Patch) -> (Str, Str) {
+  :mound     => ("#c72b5c", "#fffaf0")
+  :west_ring => ("#ffe27a", "#231a22")
+  :east_ring => ("#b5e2ff", "#231a22")
+  :west_nook => ("#1f56c4", "#fffaf0")
+  :east_nook => ("#7238c9", "#fffaf0")
+}
+
 pub fn paint_tag(pen: Pen, tag: Tag) {
+  (color, ink) = tag.party.map(party_colors) else ("#231a22c8", "#fffaf0")
   pen.font = name_font
   berry_room = if tag.berries > 0 { 32.0 } else { 0.0 }
   half = (pen.measure_text(tag.name).width + berry_room) / 2.0 + 10.0
   placed(pen, tag.spot.x, tag.spot.y, () => {
-    rounded_box(pen, "#231a22c8", -half, -12.0, 2.0 * half, 24.0, 12.0)
-    write(pen, "#fffaf0", name_font, tag.name, -berry_room / 2.0, 1.0)
+    rounded_box(pen, color, -half, -12.0, 2.0 * half, 24.0, 12.0)
+    write(pen, ink, name_font, tag.name, -berry_room / 2.0, 1.0)
     if tag.berries > 0 {
       oval(pen, "#f04c7c", half - 29.0, 0.0, 6.0, 6.0)
       oval(pen, "#ffd0dc", half - 31.0, -2.0, 1.6, 1.6)
-      write(pen, "#fffaf0", name_font, "{tag.berries}", half - 15.0, 1.0)
+      write(pen, ink, name_font, "{tag.berries}", half - 15.0, 1.0)
     }
 
     if tag.taste is some(taste) { paint_taste(pen, taste) }

@@ -1,4 +1,4 @@
-import ./helpers { like_minded_ground, sample_ground, spell }
+import ./helpers { like_minded_ground, liking, sample_ground, spell }
 
 test "an unfed flock dances and chooses as worked out by hand" {
   spring = Spring.held_on(sample_ground())
@@ -39,4 +39,5 @@ test "the Mound loses a tie to either ring, or to a nook" {
 
 test "more points beat a nearer patch" {
   expect choices(["hhh", "hh", "hh", "ss", "ss"]) == List.filled(8, Patch.mound)
+  expect ["hhh", "hh"].map(dance => liking("hh", "bb").score(spell(dance))) == [4, 2]
 }

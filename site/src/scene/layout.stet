@@ -59,6 +59,9 @@ pub fn tag_spot(who: Who) -> Point {
 // Things look smaller the further back they are.
 pub fn scale_at(spot: Point) -> F64 { (0.52 + (spot.y - 250.0) / 230.0).clamp(0.52, 1.0) }
 
+// A female shrinks all the way back from her lookout, which leaves room for eight around one patch.
+pub fn female_scale_at(spot: Point) -> F64 { 0.8 - (700.0 - spot.y) / 1400.0 }
+
 // A track winds outward from the middle of a circle of radius 1, with its steps evenly spaced. Step
 // 0 is the first, and a fraction lies between two steps.
 pub fn spiral(step: F64) -> Point {
@@ -68,13 +71,6 @@ pub fn spiral(step: F64) -> Point {
 }
 
 pub fn mark_spot(patch: Patch, step: F64) -> Point { on_patch(patch, spiral(step)) }
-
-// Those who choose a male gather on alternate sides of his patch, in the order that they're given.
-pub fn admirer_spot(patch: Patch, rank: Place) -> Point {
-  turn = [0.15, -0.62, 0.85, -1.2][rank / 2]
-  side = if rank % 2 == 0 { -1.0 } else { 1.0 }
-  on_patch(patch, Point(side * turn.cos(), turn.sin()) * 1.14)
-}
 
 fn on_patch(patch: Patch, offset: Point) -> Point {
   center_of(patch) + Point(offset.x, offset.y * slant) * radius_of(patch)

@@ -14,7 +14,7 @@ import ./scene { Actor, Scene }
 import ./show { Show }
 
 fn last_picture(ground: Ground, beats_later: F64 = 0.0) -> Scene {
-  played = Show { year: 1, spring: Spring.held_on(ground), onlookers: ground.males[5..] }
+  played = Show(1, Spring.held_on(ground), ground.males[5..])
   played.scene_at(played.closing_beat() + beats_later)
 }
 
@@ -170,6 +170,9 @@ test "any picture of the matches shows each female's name, her nests and her mat
     female = females_in(picture)[place]
     tags = picture.tags.filter(tag => is_at_feet(tag.spot, female))
     expect tags.map(tag => tag.name) == [verdict.name]
+    same_color =
+      picture.tags.filter(tag => tag.energy_share is not none and tag.party == tags[0].party)
+    expect same_color.map(tag => tag.name) == [spring.dancer_on(verdict.choice).name]
     expect picture.nests.count(nest => is_at_feet(nest, female)) == nests_of(place, spring)
     expect Patch.all.all(patch => patch == verdict.choice or not is_on(female.spot, patch))
 

@@ -1,14 +1,12 @@
 // A description of one frame, which the painters draw without knowing the rules.
 import ../rules/animals { Who }
 import ../rules/ground { Ground }
-import ../rules/patches { Place, flock_size, lookout_at, patch_count }
+import ../rules/patches { Patch, Place, flock_size, lookout_at, patch_count }
 import ../rules/steps { Step, Surface }
 import ../rules/taste { Taste }
 import ./geometry { Point }
 import ./layout
 import ./poses { Pose }
-
-const female_scale = 0.8
 
 pub data Actor {
   who: Who,
@@ -17,6 +15,7 @@ pub data Actor {
   spot: Point,
   faces_left: Bool,
   pose: Pose,
+  is_in_front: Bool = false,  // Admirers are drawn last, so that no tail can hide one.
 }
 
 pub data Heart { spot: Point, size: F64 }
@@ -27,6 +26,7 @@ pub data Tag {
   berries: Int = 0,
   taste: Taste? = none,
   energy_share: F64? = none,
+  party: Patch? = none,  // A chosen male and his admirers all wear the color of his patch.
 }
 
 pub data Scene {
@@ -40,7 +40,7 @@ pub data Scene {
 }
 
 pub fn Actor.scale(self) -> F64 {
-  layout.scale_at(@spot) * (if @who is :female(_) { female_scale } else { 1.0 })
+  if @who is :female(_) { layout.female_scale_at(@spot) } else { layout.scale_at(@spot) }
 }
 
 // The flock as it waits for the dancing to begin.

@@ -6,6 +6,7 @@ import ../rules/nesting { nests_of }
 import ../rules/patches { Patch, Place, flock_size, patch_count }
 import ../rules/spring { Spring }
 import ../rules/steps { longest_dance }
+import ./gathering { admirer_spots }
 import ./geometry { Point, ease }
 import ./layout
 import ./poses
@@ -19,8 +20,19 @@ const heart_flight_beats = 2.0
 
 pub type Act = dancing | choosing | over
 
-// The onlookers are the males in the wings, who aren't part of the saved spring.
-pub data Show { year: Int, spring: Spring, onlookers: List<Male> = [] }
+pub type Show {
+  pub readonly year: Int,
+  pub readonly spring: Spring,
+  onlookers: List<Male>,  // The males in the wings, who aren't part of the saved spring.
+  goals: List<Point>,     // Where each female walks to.
+}
+
+pub fn Show.new(year: Int, spring: Spring, onlookers: [Male] = []) -> Show {
+  var show = Show { year, spring, onlookers, goals: [] }
+  dancers = Patch.all.map(patch => show.dancer(patch, show.closing_beat()))
+  show.goals = admirer_spots(spring.verdicts.map(verdict => verdict.choice), dancers)
+  show
+}
 
 pub fn steps_done(beat: F64) -> Int { beat.floor().to_int_clamped(0, longest_dance) }
 
@@ -49,7 +61,7 @@ pub fn Show.scene_at(self, beat: F64) -> Scene {
   }
 
   for at, male in @onlookers {
-    scene.actors.push(standing_male(patch_count + at, male.name, male.genes.dance, beat / 2.0))
+    if @onlooker(patch_count + at, male, beat) is some(actor) { scene.actors.push(actor) }
   }
 
   for place in 0..flock_size {
@@ -69,16 +81,25 @@ fn Show.tags(self, beat: F64) -> List<Tag> {
   var tags = List<Tag>()
   for place, performance in @spring.program {
     energy_share = F64(performance.energy_after(steps_done(beat))) / F64(performance.energy)
-    tags.push(Tag { spot: layout.tag_spot(:male(place)), name: performance.name, energy_share })
+    patch = Patch.all[place]
+    is_chosen = @act_at(beat) != :dancing and not @spring.admirers(patch).is_empty()
+    tags.push(Tag {
+      spot: layout.tag_spot(:male(place)),
+      name: performance.name,
+      energy_share,
+      party: if is_chosen { patch } else { none },
+    })
   }
 
-  if @act_at(beat) != :dancing { return tags }
   for place, verdict in @spring.verdicts {
-    tags.push(Tag {
-      spot: layout.tag_spot(:female(place)),
-      name: verdict.name,
-      taste: verdict.taste,
-    })
+    tags.push(
+      if @act_at(beat) == :dancing {
+        Tag { spot: layout.tag_spot(:female(place)), name: verdict.name, taste: verdict.taste }
+      } else {
+        spot = @judge(place, beat).spot + Point(0.0, 24.0)
+        Tag { spot, name: verdict.name, party: verdict.choice }
+      }
+    )
   }
 
   tags
@@ -104,15 +125,33 @@ fn Show.dancer(self, patch: Patch, beat: F64) -> Actor {
   Actor { ..male, spot, pose, faces_left: spot.y < layout.center_of(patch).y }
 }
 
+// The males in the wings walk off, so that no female who stands there seems to have chosen one.
+fn Show.onlooker(self, place: Place, male: Male, beat: F64) -> Actor? {
+  actor = standing_male(place, male.name, male.genes.dance, beat / 2.0)
+  exit = Point(
+    if actor.spot.x < layout.width / 2.0 { -100.0 } else { layout.width + 100.0 },
+    actor.spot.y,
+  )
+  match @act_at(beat) {
+    :dancing => actor
+    :choosing => walk(actor, exit, (beat - @choosing_beat()) / walking_beats, beat)
+    :over => none
+  }
+}
+
 fn Show.judge(self, place: Place, beat: F64) -> Actor {
   verdict = @spring.verdicts[place]
   female = standing_female(place, verdict.name, verdict.taste, beat / 2.0)
-  rank = @spring.verdicts[..place].count(other => other.choice == verdict.choice)
-  goal = layout.admirer_spot(verdict.choice, rank)
+  goal = @goals[place]
   match @act_at(beat) {
     :dancing => female
     :choosing => walk(female, goal, (beat - @choosing_beat()) / walking_beats, beat)
-    :over => Actor { ..female, spot: goal, faces_left: goal.x > layout.center_of(verdict.choice).x }
+    :over => Actor {
+      ..female,
+      spot: goal,
+      faces_left: goal.x > @dancer(verdict.choice, beat).spot.x,
+      is_in_front: true,
+    }
   }
 }
 
@@ -154,11 +193,11 @@ fn flying_heart(from: Point, to: Point, flight: F64) -> Heart {
 fn celebrate(edit scene: Scene, female: Actor, nest_count: Int, beat: F64) {
   throb = (beat * 2.0 + female.spot.x).sin()
   scene.hearts.push(Heart {
-    spot: female.spot - Point(0.0, 118.0 * female.scale()),
-    size: 1.0 + 0.12 * throb,
+    spot: female.spot + Point(if female.faces_left { 16.0 } else { -16.0 }, -92.0) * female.scale(),
+    size: (1.25 + 0.15 * throb) * female.scale(),
   })
 
   for nest in 0..nest_count {
-    scene.nests.push(female.spot + Point(26.0 * F64(nest) - 13.0 * F64(nest_count - 1), 12.0))
+    scene.nests.push(female.spot + Point(26.0 * F64(nest) - 13.0 * F64(nest_count - 1), 4.0))
   }
 }

@@ -2,7 +2,7 @@ import ../rules/game { Game }
 import ../rules/helpers { sample_ground, spring_of }
 import ../rules/steps { Step }
 
-fn sample_show() -> Show { Show { year: 1, spring: Spring.held_on(sample_ground()) } }
+fn sample_show() -> Show { Show(1, Spring.held_on(sample_ground())) }
 
 // Names a step from the body alone, as someone watching would.
 fn step_seen(actor: Actor) -> Step? {
@@ -18,7 +18,7 @@ test "the steps that a male is seen to dance are his saved track" (seed: u32, ag
     game.hold_spring()
   }
 
-  show = Show { year: game.springs.size, spring: game.springs[game.springs.size - 1] }
+  show = Show(game.springs.size, game.springs[game.springs.size - 1])
   for patch in Patch.all {
     seen = List.filled_by(60, beat => show.dancer(patch, F64(beat) - 0.7)).filter_map(step_seen)
     expect seen == show.spring.dancer_on(patch).track
@@ -53,6 +53,19 @@ test "each female ends up nearest the patch that she chose" {
 
     expect nearest == verdict.choice
   }
+}
+
+test "a female keeps her name as she walks" {
+  show = sample_show()
+  scene = show.scene_at(show.closing_beat() - 2.0)
+  for female in scene.actors[5..] {
+    expect scene.tags.any(tag => tag.name == female.name and tag.spot.distance(female.spot) < 30.0)
+  }
+}
+
+test "the males in the wings watch the dancing, and have gone when the matches are made" {
+  show = Show(1, Spring.held_on(sample_ground()), sample_ground().males[5..])
+  expect [4.0, show.closing_beat()].map(beat => show.scene_at(beat).actors.size) == [16, 13]
 }
 
 test "the longest track fits its patch, and no two marks crowd each other" {

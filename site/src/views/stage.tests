@@ -1,5 +1,8 @@
 import test_tabs { BrowserTab, css }
-import ../pages { ground_color, letter_of, open_sample, pass_a_spring }
+import ../pages { ground_color, letter_of, open_game, open_sample, pass_a_spring }
+import ../rules/helpers { like_minded_ground, sample_game }
+import ../rules/spring { Spring }
+import ../scene/show { Show }
 
 with test_tabs
 
@@ -19,6 +22,25 @@ test "a dancer's bar shows the share of his energy that's left" {
   expect ground_color(tab, 361.0, 611.0) == "#c6f07a"
     and ground_color(tab, 372.0, 611.0) != "#c6f07a"
   expect ground_color(tab, 565.0, 451.0) != "#c6f07a"
+}
+
+test "the matches are painted with all eight nests, and each name in her mate's color" {
+  (dances, west_color, east_color) = each(
+    (["ss", "ss", "ss", "ss", "ss"], "#ffe27a", "#b5e2ff"),
+    (["hhh", "hh", "hh", "ss", "ss"], "#c72b5c", "#c72b5c"),
+  )
+  var game = sample_game()
+  game.ground = like_minded_ground(dances)
+  tab = open_game(game)
+  tab.resize(1366, 768, pixel_ratio: 2.0)
+  for label in ["Let them dance", "Skip to the matches"] { tab.click(label) }
+
+  played = Show(1, Spring.held_on(game.ground))
+  picture = played.scene_at(played.closing_beat())
+  expect picture.nests.count(nest => ground_color(tab, nest.x + 4.0, nest.y - 4.0) == "#e3f5ee")
+    == 8
+  expect picture.tags[5..].map(tag => ground_color(tab, tag.spot.x, tag.spot.y - 10.0))
+    == List.filled_by(8, place => "{if place < 4 { west_color } else { east_color }}")
 }
 
 fn point(tab: BrowserTab, x: F64, y: F64) {
