@@ -62,8 +62,8 @@ A test runs a spring with the sound on, but nothing checks how it sounds.
 - Each spring has a whole new generation, of eight males and eight females.
 - A female always chooses someone. A tie goes to the nearest dancer, even if she liked none.
 - Admirers gather wherever there's room around their mate, and the males in the wings walk off. A
-  crowd at the Mound may spread toward the other patches, or stand in front of a tail. Names may
-  cross while the females are still walking.
+  crowd at the Mound may spread toward the other patches, and a female may stand in front of a tail.
+  Names may cross while the females are still walking.
 - Appearances of a phrase may overlap, so three hops hold "hop, hop" twice.
 - A male's energy has run out when he can't pay for his next step, even if a little is left.
 - Both sexes carry a dance and a taste, which lets the two spread together.
