@@ -28,6 +28,7 @@ pub fn perform(name: Str, dance: Dance, energy: Size, surface: Surface) -> Perfo
   // Whatever the ground, no step comes free, and a male with plenty of energy is never cut short.
   claim result.track.size <= energy
   claim if energy >= 3 * dance.size { result.track == dance }
+  claim result.ran_out() == (effort(surface, dance) > energy)
 
   var track = List<Step>(), left: Int = energy
   for step in dance {
