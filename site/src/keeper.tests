@@ -8,6 +8,10 @@ with test_tabs
 // Elm chose Flint in this game, which was saved when the middle females gave ties to the Mound.
 const old_save: Str = embed "old_save.json"
 
+// The game wrote this before a slab's energy and berries were checked. Its twelve springs have
+// every size of meal, every surface on every patch, and baskets that were emptied by either sex.
+const well_fed_save: Str = embed "well_fed_save.json"
+
 fn open_old_save() -> BrowserTab {
   tab = open_sample()
   tab.store(:local, "dancing-ground", old_save)
@@ -43,4 +47,14 @@ test "a new spring is saved on top of an old one, which stays as it was" {
   stack = json.decode<Game>(tab.stored(:local, "dancing-ground") else "").springs
   expect stack.size == 2 and stack[0] == json.decode<Game>(old_save).springs[0]
   expect stack[0].verdicts[4].choice == :mound
+}
+
+test "an old save at the limits of the rules opens, and is written back as it was" {
+  tab = open_sample()
+  tab.store(:local, "dancing-ground", well_fed_save)
+  tab.reload()
+  expect tab.count(css(".alert")) == 0 and tab.count(css(".edge")) == 12
+  expect tab.is_visible("0 berries in the basket")
+  for label in ["Take a berry from Cinder", "Feed Cinder"] { tab.click(label) }
+  expect tab.stored(:local, "dancing-ground") == well_fed_save.trim()
 }

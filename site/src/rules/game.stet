@@ -9,6 +9,11 @@ pub type Game { pub readonly seed: u32, pub ground: Ground, pub readonly springs
 
 pub Game is Json
 
+// Whatever the game saves, it can open again.
+pub proof fn every_save_reads_back(game: Game) {
+  claim json.try_decode<Game>(json.encode(game)) == game
+}
+
 pub fn Game.new(seed: u32) -> Game {
   var rng = random.new(seed)
   Game { seed, ground: first_flock(edit rng), springs: [] }
