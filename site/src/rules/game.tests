@@ -57,3 +57,48 @@ test "a save that breaks a rule can't be read" {
   )
   expect json.try_decode<Game>(json.encode(game).replace(truth, forgery)) is none
 }
+
+// A save with one slab, of an unfed flock, in which the first appearances of some text are forged.
+fn forged(changes: [(Text, Text)]) -> Game? {
+  var game = sample_game()
+  game.hold_spring()
+  (flock, some(stack)) = json.encode(game).cut_text(`"springs":`) else panic("there's no stack")
+  var slab: Text = stack
+  for (truth, forgery) in changes {
+    (start, some(rest)) = slab.cut_text(truth) else panic("there's nothing to forge")
+    slab = "{start}{forgery}{rest}"
+  }
+
+  json.try_decode<Game>(flock + `"springs":` + slab)
+}
+
+test "a slab is refused if a female watched from somewhere other than her place" {
+  // Alder would like Basalt best from the middle. From the east, she'd like nobody.
+  forgery = each(`"lookout":"east","choice":"east_nook"`, `"lookout":"middle","choice":"west_ring"`)
+  expect forged([(`"lookout":"west","choice":"west_nook"`, forgery)]) is none
+}
+
+// Basalt finishes his three hops with any of these, so his track stays true.
+test "a slab is refused if no meal gives the energy that a male had" {
+  energies = [6, 9, 10, 11, 17, 18, 73, 74, 75, 82, 9999]
+  expect energies.filter(energy => forged([basalts_energy(energy)]) is not none) == [10, 18, 74]
+}
+
+fn basalts_energy(energy: Int) -> (Text, Text) {
+  dance = `"dance":["h","h","h"],"energy":`
+  ("{dance}10", "{dance}{energy}")
+}
+
+fn female_meals(meals: [Int]) -> List<(Text, Text)> {
+  meals.map(meal => (`"berries":0`, "\"berries\":{meal}"))
+}
+
+test "a slab is refused if more was eaten than the basket holds" {
+  expect forged(female_meals([3, 3, 3, 3, 3, 3, 3, 3])) is none
+  expect forged(female_meals([3, 3, 3, 3, 3, 3, 3])) is none
+  expect forged(female_meals([3, 3, 3, 3, 3, 3, 2])) is not none
+
+  // Basalt's eight berries came out of the same basket.
+  expect forged(female_meals([3, 3, 3, 3, 1]) + [basalts_energy(74)]) is none
+  expect forged(female_meals([3, 3, 3, 3]) + [basalts_energy(74)]) is not none
+}

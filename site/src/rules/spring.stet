@@ -1,8 +1,9 @@
 // The record of one spring: what each male danced, and whom each female chose.
 import json { Json }
+import ./animals { energy_per_berry, male_appetite, unfed_energy }
 import ./choosing { Program, Verdict, choose, is_her_best, is_nearest_of_her_best }
 import ./dancing { Performance }
-import ./ground { Ground }
+import ./ground { Ground, basket_size }
 import ./patches { Patch, flock_size, lookout_at, patch_count }
 
 // One verdict for each female, in the order of their places.
@@ -13,8 +14,21 @@ pub type Spring { pub readonly program: Program, pub readonly verdicts: Verdicts
   claim every verdict in @verdicts {
     is_her_best(verdict.taste, verdict.lookout, @program, verdict.choice)
   }
+  // She watched from where her place is.
+  claim every place, verdict in @verdicts { verdict.lookout == lookout_at(place) }
+  // Every dancer had the energy of some meal, and all the meals came out of one basket.
+  claim every performance in @program {
+    any berries in 0..=male_appetite {
+      performance.energy == unfed_energy + energy_per_berry * berries
+    }
+  }
+  claim @program.sum(berries_behind) + @verdicts.sum(verdict => verdict.berries) <= basket_size
 
 pub Spring is Json
+
+fn berries_behind(performance: Performance) -> Int {
+  (performance.energy - unfed_energy) / energy_per_berry
+}
 
 pub fn Spring.held_on(ground: Ground) -> Spring {
   claim is_record_of(result, ground)
@@ -33,7 +47,21 @@ pub fn Spring.held_on(ground: Ground) -> Spring {
     }
   })
 
+  proof meals_fit_the_basket(ground, program, verdicts)
   Spring { program, verdicts }
+}
+
+proof fn meals_fit_the_basket(ground: Ground, program: Program, verdicts: Verdicts) {
+  require every place, performance in program { performance.energy == ground.males[place].energy() }
+  require every place, verdict in verdicts { verdict.berries == ground.females[place].berries }
+  claim program.sum(berries_behind) + verdicts.sum(verdict => verdict.berries) <= basket_size
+
+  prove every place, performance in program {
+    berries_behind(performance) == ground.males[place].berries
+  }
+
+  prove program.sum(berries_behind) == ground.males[..patch_count].sum(male => male.berries)
+  prove verdicts.sum(verdict => verdict.berries) == ground.females.sum(female => female.berries)
 }
 
 // Each track belongs to the male who stood on that patch, with the food and the surface that he
