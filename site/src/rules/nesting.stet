@@ -23,19 +23,83 @@ pub fn first_flock(edit rng: Rng) -> Ground {
 }
 
 // The place of the female who lays in each nest. She wants one nest, and another for each berry
-// that she ate. If there aren't enough, the best fed go first, and then the most impressed.
+// that she ate. If there aren't enough, the best fed go first, then the most impressed, and then
+// the leftmost.
 pub fn mothers(spring: Spring) -> List<Int> {
-  queue = List.filled_by(flock_size, place => place).sorted_by(place => {
+  claim is_fair_share(result, spring)
+
+  // Eating more never leaves a female with fewer nests than another, and if none ate, none loses
+  // out.
+  claim every one, hers in spring.verdicts {
+    every other, rivals in spring.verdicts {
+      if hers.berries > rivals.berries { result.count_of(one) >= result.count_of(other) }
+    }
+  }
+
+  claim if spring.verdicts.all(verdict => verdict.berries == 0) {
+    every place: Place { result.has(place) }
+  }
+
+  queue = queue_for_nests(spring)
+  var layers = List<Int>()
+  for turn, place in queue {
+    invariant min(turn, flock_size) <= layers.size <= flock_size
+    invariant if spring.verdicts.all(verdict => verdict.berries == 0) { layers == queue[..turn] }
+    invariant every layer in layers { 0 <= layer < flock_size }
+    invariant every later in turn..flock_size { not layers.has(queue[later]) }
+    invariant every earlier in 0..turn {
+      (nests, wanted) =
+        (layers.count_of(queue[earlier]), 1 + spring.verdicts[queue[earlier]].berries)
+      nests == wanted
+        or (nests < wanted
+          and layers.size == flock_size
+          and every later in earlier + 1..flock_size { not layers.has(queue[later]) })
+    }
+
+    layers.grow_by(min(1 + spring.verdicts[place].berries, flock_size - layers.size), place)
+  }
+
+  layers
+}
+
+fn queue_for_nests(spring: Spring) -> List<Int> {
+  claim result.size == flock_size and every place in result { 0 <= place < flock_size }
+  claim every place: Place { result.has(place) }
+  claim every later, place in result {
+    every earlier in 0..later { goes_before(result[earlier], place, spring) }
+  }
+
+  List.filled_by(flock_size, place => place).sorted_by(place => {
     verdict = spring.verdicts[place]
     (-verdict.berries, -score(verdict.taste, spring.program, verdict.choice))
   })
+}
 
-  queue
-    .flat_map(place => List.filled(1 + spring.verdicts[place].berries, place))
-    .first_items(flock_size)
+// Every nest is taken, and nobody has more than she wants. If a female has fewer, then those behind
+// her have none.
+pub spec fn is_fair_share(layers: [Int], spring: Spring) -> Bool {
+  layers.size == flock_size
+    and (every place in layers { 0 <= place < flock_size })
+    and every place: Place {
+      (nests, wanted) = (layers.count_of(place), 1 + spring.verdicts[place].berries)
+      nests == wanted
+        or (nests < wanted and every other: Place {
+          if goes_before(place, other, spring) { not layers.has(other) }
+        })
+    }
+}
+
+spec fn goes_before(one: Place, other: Place, spring: Spring) -> Bool {
+  (hers, rivals) = (spring.verdicts[one], spring.verdicts[other])
+  her_points = hers.taste.score(spring.program[Int(hers.choice)].track)
+  rivals_points = rivals.taste.score(spring.program[Int(rivals.choice)].track)
+  if hers.berries != rivals.berries { return hers.berries > rivals.berries }
+  if her_points != rivals_points { her_points > rivals_points } else { one < other }
 }
 
 pub fn nests_of(place: Place, spring: Spring) -> Int {
+  claim result == mothers(spring).count_of(place)
+
   mothers(spring).count(mother => mother == place)
 }
 

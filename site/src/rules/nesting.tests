@@ -1,4 +1,4 @@
-import ./helpers { sample_ground }
+import ./helpers { like_minded_ground, sample_ground }
 
 test "with no berries, each female has one nest" {
   ground = sample_ground()
@@ -12,6 +12,12 @@ test "a fed female takes nests from the least impressed" {
 
   // The others scored their mates 17, 8, 0, 4, 5, 3 and 6.
   expect mothers(Spring.held_on(ground)) == [7, 7, 7, 0, 1, 6, 4, 3]
+}
+
+test "females who are as well fed and as impressed take their nests from the left" {
+  var ground = like_minded_ground(["ss", "ss", "ss", "ss", "ss"])
+  for place in [6, 6, 4, 4, 1, 1, 0] { ground.feed(:female(place)) }
+  expect mothers(Spring.held_on(ground)) == [1, 1, 1, 4, 4, 4, 6, 6]
 }
 
 test "every chick has the dance of the male whom its mother chose" (seed: u32) {
