@@ -27,6 +27,11 @@ pub Twist is Json
 // The twist is `:copied` exactly when the dance comes out as the father's.
 pub fn inherit_dance(father: Genes, mother: Genes, edit rng: Rng) -> (Dance, Twist) {
   claim (result.1 == :copied) == (result.0 == father.dance)
+  claim is_inherited_dance(result.0, result.1, father.dance, mother.dance)
+
+  // Only a slip gives him a step that neither parent had.
+  claim result.1 == :slipped
+    or every step in result.0 { father.dance.has(step) or mother.dance.has(step) }
 
   twist =
     Twist.all[rng.weighted(Twist.all.map(kind => kind.weight)) else panic("no twist has a weight")]
@@ -42,6 +47,53 @@ pub fn inherit_dance(father: Genes, mother: Genes, edit rng: Rng) -> (Dance, Twi
   (dance, if dance == father.dance { :copied } else { twist })
 }
 
+// The twist says truly what became of the father's dance.
+pub spec fn is_inherited_dance(
+  dance: [Step],
+  twist: Twist,
+  fathers: [Step],
+  mothers: [Step],
+) -> Bool {
+  match twist {
+    :copied => dance == fathers
+    :repeated => dance != fathers and has_phrase_repeated(dance, fathers)
+    :spliced => dance != fathers and is_splice(dance, fathers, mothers)
+    :slipped => has_one_step_changed(dance, fathers)
+    :shortened => has_steps_dropped(dance, fathers)
+  }
+}
+
+spec fn has_phrase_repeated(steps: [Step], original: [Step]) -> Bool {
+  any to in 2..=original.size {
+    any from in max(0, to - 4)..=to - 2 {
+      any encores in 1..=4 {
+        steps == within_limit(original[..to] + original[from..to].repeat(encores) + original[to..])
+      }
+    }
+  }
+}
+
+spec fn is_splice(steps: [Step], opening: [Step], ending: [Step]) -> Bool {
+  any cut in 1..=opening.size {
+    any resume in 0..ending.size { steps == within_limit(opening[..cut] + ending[resume..]) }
+  }
+}
+
+spec fn within_limit(steps: [Step]) -> [Step] { steps[..min(steps.size, longest_dance)] }
+
+spec fn has_one_step_changed(steps: [Step], original: [Step]) -> Bool {
+  steps.size == original.size and any changed in 0..steps.size {
+    every at in 0..steps.size { (steps[at] != original[at]) == (at == changed) }
+  }
+}
+
+// One run of steps is missing, which is at most one more than a quarter of them.
+spec fn has_steps_dropped(steps: [Step], original: [Step]) -> Bool {
+  lost = original.size - steps.size
+  1 <= lost <= 1 + original.size / 4
+    and any at in 0..=steps.size { steps == original[..at] + original[at + lost..] }
+}
+
 // Changes lean toward the start of a dance, since a tired male never shows off the end of his.
 fn early_position(size: Int, edit rng: Rng) -> Int {
   one = rng.below(size)
@@ -49,6 +101,8 @@ fn early_position(size: Int, edit rng: Rng) -> Int {
 }
 
 fn repeat_some_phrase(dance: Dance, edit rng: Rng) -> Dance {
+  claim has_phrase_repeated(result, dance)
+
   size = min(dance.size, [2, 2, 3, 3, 3, 4][rng.below(6)])
   from = early_position(dance.size - size + 1, edit rng)
   repeat_phrase(dance, from, from + size, rng.between(1, 1 + dance.size / 16))
@@ -76,13 +130,33 @@ fn drop_steps(steps: [Step], at: Int, count: Int) -> List<Step> {
 
 // A chick gets one of each parent's two phrases.
 pub fn inherit_taste(father: Genes, mother: Genes, edit rng: Rng) -> Taste {
+  claim is_inherited_taste(result, father.taste, mother.taste)
+
   Taste {
     from_mother: hand_down(mother.taste, edit rng),
     from_father: hand_down(father.taste, edit rng),
   }
 }
 
+pub spec fn is_inherited_taste(taste: Taste, fathers: Taste, mothers: Taste) -> Bool {
+  is_handed_down(taste.from_father, fathers) and is_handed_down(taste.from_mother, mothers)
+}
+
+spec fn is_handed_down(phrase: [Step], parents: Taste) -> Bool {
+  is_within_a_step(phrase, parents.from_mother) or is_within_a_step(phrase, parents.from_father)
+}
+
+// It's the same, or one step has been changed, dropped, or added at the end.
+spec fn is_within_a_step(phrase: [Step], original: [Step]) -> Bool {
+  phrase == original
+    or has_one_step_changed(phrase, original)
+    or (phrase.size == original.size - 1 and has_steps_dropped(phrase, original))
+    or (phrase.size == original.size + 1 and phrase[..original.size] == original)
+}
+
 fn hand_down(taste: Taste, edit rng: Rng) -> Phrase {
+  claim is_handed_down(result, taste)
+
   phrase = if rng.chance(0.5) { taste.from_mother } else { taste.from_father }
   if not rng.chance(whim_chance) { return phrase }
 

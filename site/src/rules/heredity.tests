@@ -29,6 +29,20 @@ test "a son's twist says what really happened to the dance" (seed: u32) {
   }
 }
 
+// The claims would hold if every son were a copy, and then no fashion could get out of hand.
+test "every twist turns up, and repeating most of all" {
+  father = Genes { dance: spell("sbbssb"), taste: liking("ss", "ss") }
+  mother = Genes { dance: spell("hhhh"), taste: liking("ss", "ss") }
+  var rng = random.new(1)
+  twists = List.filled_by(2000, _ => inherit_dance(father, mother, edit rng).1)
+
+  // A third of slips land on the step that was there, and count as copies.
+  percents = [(Twist.copied, 28), (:repeated, 40), (:spliced, 16), (:slipped, 8), (:shortened, 8)]
+  for (twist, percent) in percents {
+    expect (twists.count(it => it == twist) - 20 * percent).abs() < 60
+  }
+}
+
 test "any two parents can have a chick" (father: Genes, mother: Genes, seed: u32) {
   var rng = random.new(seed)
   expect 2 <= inherit_dance(father, mother, edit rng).0.size <= 48
