@@ -1,8 +1,8 @@
 // All that's saved: this year's ground, and the stack of springs under it.
 import json { Json }
 import random
-import ./ground { Ground }
-import ./nesting { first_flock, next_flock }
+import ./ground { Ground, basket_size }
+import ./nesting { first_flock, is_offspring, next_flock }
 import ./spring { Spring, is_record_of, ties_go_to_the_nearest }
 
 pub type Game { pub readonly seed: u32, pub ground: Ground, pub readonly springs: List<Spring> }
@@ -27,6 +27,11 @@ pub fn Game.hold_spring(edit self) {
   claim is_record_of(@springs[old @springs.size], old @ground)
   claim ties_go_to_the_nearest(@springs[old @springs.size])
   claim every at, spring in old @springs { identical(@springs[at], spring) }
+
+  // The next flock hatches from the matches on that record. It finds a full basket, and the
+  // surfaces that were left.
+  claim is_offspring(@ground, old @ground, @springs[old @springs.size])
+  claim @ground.berries_left() == basket_size and @ground.surfaces == old @ground.surfaces
 
   spring = Spring.held_on(@ground)
   var rng = random.stream(@seed, @year())

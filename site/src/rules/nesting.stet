@@ -2,10 +2,12 @@
 import random { Rng }
 import ./animals { Female, Male, Parents, female_name, male_name }
 import ./choosing { score }
-import ./ground { Ground }
-import ./heredity { Genes, inherit_dance, inherit_taste, wild_genes }
+import ./ground { Females, Ground, Males, basket_size }
+import ./heredity {
+  Genes, inherit_dance, inherit_taste, is_inherited_dance, is_inherited_taste, wild_genes,
+}
 import ./patches { Place, flock_size, patch_count }
-import ./spring { Spring }
+import ./spring { Spring, is_record_of }
 import ./steps { Surface }
 
 pub fn first_flock(edit rng: Rng) -> Ground {
@@ -105,17 +107,92 @@ pub fn nests_of(place: Place, spring: Spring) -> Int {
 
 // Each nest hatches a son and a daughter, who turn up in `year` in no particular order.
 pub fn next_flock(ground: Ground, spring: Spring, year: Int, edit rng: Rng) -> Ground {
+  claim is_offspring(result, ground, spring)
+  claim result.berries_left() == basket_size and result.surfaces == ground.surfaces
+
   var nests = mothers(spring).map(place => Nest {
     mother: ground.females[place],
     father: ground.males[Int(spring.verdicts[place].choice)],
   })
 
-  rng.shuffle(edit nests)
-  sons = List.filled_by(flock_size, place => nests[place].son(male_name(year, place), edit rng))
-  rng.shuffle(edit nests)
-  daughters =
-    List.filled_by(flock_size, place => nests[place].daughter(female_name(year, place), edit rng))
+  spec laid = nests
+  sons = hatch_sons(edit nests, year, edit rng)
+  daughters = hatch_daughters(edit nests, year, edit rng)
+  prove are_sons_of(sons, laid) and are_daughters_of(daughters, laid)
   Ground(sons, daughters, ground.surfaces)
+}
+
+fn hatch_sons(edit nests: [Nest], year: Int, edit rng: Rng) -> Males {
+  require nests.size == flock_size
+  claim are_sons_of(result, old nests) and is_permutation(nests, old nests)
+  claim every son in result { son.berries == 0 }
+
+  rng.shuffle(edit nests)
+  List.filled_by(flock_size, place => nests[place].son(male_name(year, place), edit rng))
+}
+
+fn hatch_daughters(edit nests: [Nest], year: Int, edit rng: Rng) -> Females {
+  require nests.size == flock_size
+  claim are_daughters_of(result, old nests)
+  claim every daughter in result { daughter.berries == 0 }
+
+  rng.shuffle(edit nests)
+  List.filled_by(flock_size, place => nests[place].daughter(female_name(year, place), edit rng))
+}
+
+// The sons can be paired off with the nests that they hatched in, and so can the daughters.
+pub spec fn is_offspring(flock: Ground, ground: Ground, spring: Spring) -> Bool {
+  nests = mothers(spring).map(place => Nest {
+    mother: ground.females[place],
+    father: ground.males[Int(spring.verdicts[place].choice)],
+  })
+
+  are_sons_of(flock.males, nests) and are_daughters_of(flock.females, nests)
+}
+
+spec fn are_sons_of(sons: Males, nests: [Nest]) -> Bool {
+  any order: List<Nest> {
+    is_permutation(order, nests)
+      and order.size == sons.size
+      and every place, son in sons { is_son_of(son, order[place]) }
+  }
+}
+
+spec fn are_daughters_of(daughters: Females, nests: [Nest]) -> Bool {
+  any order: List<Nest> {
+    is_permutation(order, nests)
+      and order.size == daughters.size
+      and every place, daughter in daughters { is_daughter_of(daughter, order[place]) }
+  }
+}
+
+spec fn is_son_of(son: Male, nest: Nest) -> Bool {
+  opaque
+  (mother, father) = (nest.mother, nest.father)
+  son.parents == Parents { mother: mother.name, father: father.name }
+    and is_inherited_dance(son.genes.dance, son.twist, father.genes.dance, mother.genes.dance)
+    and is_inherited_taste(son.genes.taste, father.genes.taste, mother.genes.taste)
+}
+
+spec fn is_daughter_of(daughter: Female, nest: Nest) -> Bool {
+  opaque
+  (mother, father) = (nest.mother, nest.father)
+  daughter.parents == Parents { mother: mother.name, father: father.name }
+    and daughter.genes.dance == father.genes.dance
+    and is_inherited_taste(daughter.genes.taste, father.genes.taste, mother.genes.taste)
+}
+
+// No chick is a stranger, or has a father who waited in the wings or whom its mother passed over.
+pub proof fn every_chick_comes_of_a_match(flock: Ground, ground: Ground, spring: Spring) {
+  require is_record_of(spring, ground) and is_offspring(flock, ground, spring)
+  claim every son in flock.males { were_matched(son.parents, spring) }
+  claim every daughter in flock.females { were_matched(daughter.parents, spring) }
+}
+
+spec fn were_matched(parents: Parents?, spring: Spring) -> Bool {
+  any verdict in spring.verdicts {
+    parents == Parents { mother: verdict.name, father: spring.program[Int(verdict.choice)].name }
+  }
 }
 
 type Nest { mother: Female, father: Male }
@@ -123,6 +200,8 @@ type Nest { mother: Female, father: Male }
 fn Nest.parents(self) -> Parents { Parents { mother: @mother.name, father: @father.name } }
 
 fn Nest.son(self, name: Str, edit rng: Rng) -> Male {
+  claim is_son_of(result, self) and result.berries == 0
+
   (dance, twist) = inherit_dance(@father.genes, @mother.genes, edit rng)
   taste = inherit_taste(@father.genes, @mother.genes, edit rng)
   Male { name, genes: Genes { dance, taste }, parents: @parents(), twist }
@@ -130,6 +209,8 @@ fn Nest.son(self, name: Str, edit rng: Rng) -> Male {
 
 // She never dances, but her father's dance may be spliced into her sons'.
 fn Nest.daughter(self, name: Str, edit rng: Rng) -> Female {
+  claim is_daughter_of(result, self) and result.berries == 0
+
   taste = inherit_taste(@father.genes, @mother.genes, edit rng)
   Female { name, genes: Genes { dance: @father.genes.dance, taste }, parents: @parents() }
 }
