@@ -50,11 +50,14 @@ const female_names: List<Text> = """
   .list()
   .map(word => word.utf8_lossy())
 
-// Names are given out in turn, so no two animals in a flock share one.
-pub fn male_name(year: Int, place: Place) -> Text { name_from(male_names, year, place) }
-pub fn female_name(year: Int, place: Place) -> Text { name_from(female_names, year, place) }
+// The first spring is in year 1. The limit is beyond the size of any stack.
+pub type Year = Int where 1 <= it <= 1 << 57
 
-fn name_from(names: [Text], year: Int, place: Place) -> Text {
+// Names are given out in turn, so no two animals in a flock share one.
+pub fn male_name(year: Year, place: Place) -> Text { name_from(male_names, year, place) }
+pub fn female_name(year: Year, place: Place) -> Text { name_from(female_names, year, place) }
+
+fn name_from(names: [Text], year: Year, place: Place) -> Text {
   names[((year - 1) * flock_size + place) % names.size]
 }
 

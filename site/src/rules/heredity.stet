@@ -33,8 +33,7 @@ pub fn inherit_dance(father: Genes, mother: Genes, edit rng: Rng) -> (Dance, Twi
   claim result.1 == :slipped
     or every step in result.0 { father.dance.has(step) or mother.dance.has(step) }
 
-  twist =
-    Twist.all[rng.weighted(Twist.all.map(kind => kind.weight)) else panic("no twist has a weight")]
+  twist = any_twist(edit rng)
   at = early_position(father.dance.size, edit rng)
   dance = match twist {
     :copied => father.dance
@@ -94,8 +93,14 @@ spec fn has_steps_dropped(steps: [Step], original: [Step]) -> Bool {
     and any at in 0..=steps.size { steps == original[..at] + original[at + lost..] }
 }
 
+pub fn any_twist(edit rng: Rng) -> Twist {
+  Twist.all[rng.weighted(Twist.all.map(kind => kind.weight)) else panic("no twist has a weight")]
+}
+
 // Changes lean toward the start of a dance, since a tired male never shows off the end of his.
 fn early_position(size: Int, edit rng: Rng) -> Int {
+  require size >= 1
+
   one = rng.below(size)
   min(one, rng.below(size))
 }
@@ -110,20 +115,28 @@ fn repeat_some_phrase(dance: Dance, edit rng: Rng) -> Dance {
 
 // The steps in `from..to` are danced again, `encores` times.
 fn repeat_phrase(dance: Dance, from: Int, to: Int, encores: Int) -> Dance {
+  require 0 <= from <= to <= dance.size, 1 <= encores <= 4
+
   (dance[..to] + dance[from..to].repeat(encores) + dance[to..]).first_items(longest_dance)
 }
 
 // The first `cut` steps of one dance, and then the other from the step at `resume`.
 fn splice(opening: Dance, cut: Int, ending: Dance, resume: Int) -> Dance {
+  require 1 <= cut <= opening.size, 0 <= resume < ending.size
+
   (opening[..cut] + ending[resume..]).first_items(longest_dance)
 }
 
 fn change_step(steps: [Step], at: Int, step: Step) -> List<Step> {
+  require 0 <= at < steps.size
+
   steps[..at] + [step] + steps[at + 1..]
 }
 
 // Neither a dance nor a phrase can have fewer than two steps.
-fn drop_steps(steps: [Step], at: Int, count: Int) -> List<Step> {
+fn drop_steps(steps: [Step], at: Int, count: Size) -> List<Step> {
+  require 0 <= at < steps.size
+
   kept = steps[..at] + steps[min(at + count, steps.size)..]
   if kept.size < 2 { steps } else { kept }
 }

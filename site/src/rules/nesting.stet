@@ -1,6 +1,6 @@
 // Turns one spring's matches into the next spring's flock.
 import random { Rng }
-import ./animals { Female, Male, Parents, female_name, male_name }
+import ./animals { Female, Male, Parents, Year, female_name, male_name }
 import ./choosing { score }
 import ./ground { Females, Ground, Males, basket_size }
 import ./heredity {
@@ -106,7 +106,7 @@ pub fn nests_of(place: Place, spring: Spring) -> Int {
 }
 
 // Each nest hatches a son and a daughter, who turn up in `year` in no particular order.
-pub fn next_flock(ground: Ground, spring: Spring, year: Int, edit rng: Rng) -> Ground {
+pub fn next_flock(ground: Ground, spring: Spring, year: Year, edit rng: Rng) -> Ground {
   claim is_offspring(result, ground, spring)
   claim result.berries_left() == basket_size and result.surfaces == ground.surfaces
 
@@ -122,7 +122,7 @@ pub fn next_flock(ground: Ground, spring: Spring, year: Int, edit rng: Rng) -> G
   Ground(sons, daughters, ground.surfaces)
 }
 
-fn hatch_sons(edit nests: [Nest], year: Int, edit rng: Rng) -> Males {
+fn hatch_sons(edit nests: [Nest], year: Year, edit rng: Rng) -> Males {
   require nests.size == flock_size
   claim are_sons_of(result, old nests) and is_permutation(nests, old nests)
   claim every son in result { son.berries == 0 }
@@ -131,7 +131,7 @@ fn hatch_sons(edit nests: [Nest], year: Int, edit rng: Rng) -> Males {
   List.filled_by(flock_size, place => nests[place].son(male_name(year, place), edit rng))
 }
 
-fn hatch_daughters(edit nests: [Nest], year: Int, edit rng: Rng) -> Females {
+fn hatch_daughters(edit nests: [Nest], year: Year, edit rng: Rng) -> Females {
   require nests.size == flock_size
   claim are_daughters_of(result, old nests)
   claim every daughter in result { daughter.berries == 0 }
