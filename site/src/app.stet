@@ -1,6 +1,5 @@
 import widgets/dialog
 import ./keeper
-import ./keeper
 import ./theater
 import ./views/controls { Controls }
 import ./views/crazes { FieldGuide, YearPlaque }
@@ -9,15 +8,17 @@ import ./views/masthead { Masthead }
 import ./views/notebook { Notebook }
 import ./views/stack { Stack }
 import ./views/stage { Stage }
+import ./views/unreadable_save { UnreadableSave }
+
+// Nothing else writes the save, and a stack is only given up once the keeper has said yes.
+claim never uses Storage.set except [keeper.change, keeper.replace_unreadable_save]
+claim before keeper.replace_unreadable_save() { dialog.confirm returned true }
+claim before keeper.start_over() { dialog.confirm returned true }
 
 view Page() {
   <main>
     <Masthead/>
-    if keeper.save_is_unreadable {
-      <p class="alert warning" role="alert">
-        "Your saved flock couldn’t be read, so a wild one has wandered in."
-      </p>
-    }
+    if keeper.save_is_unreadable { <UnreadableSave/> }
     <div class="arena">
       <div class="field">
         <Stage>

@@ -36,13 +36,17 @@ test "the help gives each surface's costs" {
   expect tab.count(css(".help")) == 0
 }
 
-test "a damaged save is reported, and a wild flock takes its place" {
+test "a damaged save is reported, and a wild flock takes its place if the keeper agrees" {
   tab = open_sample()
   tab.store(:local, "dancing-ground", `{"seed": 1`)
   tab.reload()
   expect tab.has_text(css(".alert"), "couldn’t be read")
   pass_a_spring(tab)
+  for label in ["Save this flock instead", "Replace it"] { tab.click(label) }
   expect tab.count(css(".alert")) == 0 and tab.texts(css(".year")) == ["Spring 2"]
+  pass_a_spring(tab)
+  tab.reload()
+  expect tab.count(css(".alert")) == 0 and tab.texts(css(".year")) == ["Spring 3"]
 }
 
 test "two tabs share one basket and one stack" {
@@ -66,6 +70,16 @@ test "a spring that couldn't be saved isn't said to be" {
   tab.set_storage_full(true)
   for label in ["Let them dance", "Skip to the matches"] { tab.click(label) }
   expect tab.texts(css(".controls small")) == ["This browser couldn’t save the ground."]
+}
+
+test "the game plays on while storage is full, and is all saved once there's room" {
+  tab = open_sample()
+  tab.set_storage_full(true)
+  for _ in 0..2 { pass_a_spring(tab) }
+  tab.set_storage_full(false)
+  pass_a_spring(tab)
+  tab.reload()
+  expect tab.texts(css(".edge b")) == ["3", "2", "1"]
 }
 
 test "random clicks break nothing" {

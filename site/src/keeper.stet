@@ -1,4 +1,5 @@
 // The saved game, and every change that the page makes to it.
+import json
 import storage
 import ./rules/animals { Who }
 import ./rules/game { Game }
@@ -6,8 +7,11 @@ import ./rules/patches { Patch, Place, patch_count }
 import ./rules/steps { Surface }
 import ./scene/show { Show }
 
-var first_game = wild_game()
-live saved = storage.slot("dancing-ground", @first_game)
+const save_key = "dancing-ground"
+
+// This is played until there's a save, and for as long as the save can't be read.
+var unsaved_game = wild_game()
+live saved = storage.slot(save_key, @unsaved_game)
 
 pub live ground = @saved.value.ground
 pub live springs = @saved.value.springs
@@ -18,23 +22,40 @@ pub live save_has_failed = @saved.has_failed
 
 fn wild_game() -> Game { Game(u32(Random.below(1_000_000_000))) }
 
-pub fn start_over() { @saved.set(wild_game()) }
-
-pub fn feed(who: Who) { @saved.change(game => game.ground.feed(who)) }
-pub fn take_back(who: Who) { @saved.change(game => game.ground.take_back(who)) }
-pub fn feed_dancers() { @saved.change(game => game.ground.feed_dancers()) }
-pub fn move_male(from: Place, to: Place) { @saved.change(game => game.ground.move_male(from, to)) }
-
-pub fn swap_males(one: Place, other: Place) {
-  @saved.change(game => game.ground.swap_males(one, other))
+// A save that can't be read may be a good one that this build has wrong, so no move touches it.
+pub fn change<R: Owned>(make_change: pure fn(edit Game) -> R) -> R {
+  // A tab that was frozen hasn't heard what the others saved.
+  @saved.read_again()
+  if @saved.is_unreadable { make_change(edit @unsaved_game) } else { @saved.change(make_change) }
 }
 
+// Returns false if the browser wouldn't save it.
+pub fn replace_unreadable_save() -> Bool {
+  @saved.read_again()
+  if not @saved.is_unreadable { return true }
+
+  // The slot is already showing this game, so its own `set` would write nothing.
+  Storage.set(:local, save_key, json.encode(@unsaved_game))
+}
+
+pub fn start_over() {
+  wild = wild_game()
+  change(game => game = wild)
+}
+
+pub fn feed(who: Who) { change(game => game.ground.feed(who)) }
+pub fn take_back(who: Who) { change(game => game.ground.take_back(who)) }
+pub fn feed_dancers() { change(game => game.ground.feed_dancers()) }
+pub fn move_male(from: Place, to: Place) { change(game => game.ground.move_male(from, to)) }
+
+pub fn swap_males(one: Place, other: Place) { change(game => game.ground.swap_males(one, other)) }
+
 pub fn resurface(patch: Patch, surface: Surface) {
-  @saved.change(game => game.ground.resurface(patch, surface))
+  change(game => game.ground.resurface(patch, surface))
 }
 
 pub fn hold_spring() -> Show {
-  @saved.change(game => {
+  change(game => {
     onlookers = game.ground.males[patch_count..].list()
     game.hold_spring()
     Show(game.springs.size, game.springs[game.springs.size - 1], onlookers)

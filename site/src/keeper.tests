@@ -58,3 +58,63 @@ test "an old save at the limits of the rules opens, and is written back as it wa
   for label in ["Take a berry from Cinder", "Feed Cinder"] { tab.click(label) }
   expect tab.stored(:local, "dancing-ground") == well_fed_save.trim()
 }
+
+const unreadable_save: Str = `{"seed":1,"written_by":"a later build"}`
+
+fn open_unreadable_save() -> BrowserTab {
+  tab = open_sample()
+  tab.store(:local, "dancing-ground", unreadable_save)
+  tab.reload()
+  tab
+}
+
+test "no move touches a save that can't be read, and the wild flock can still be played" {
+  tab = open_unreadable_save()
+  for label in ["Feed Ash", "Feed Ash", "Take a berry from Ash"] { tab.click(label) }
+  expect tab.is_visible("19 berries in the basket")
+  tab.type("Surface of The Mound", "Moss")
+  for label in ["Let them dance", "Skip to the matches"] { tab.click(label) }
+  expect tab.texts(css(".controls small")) == ["This flock isn’t being saved."]
+  for label in ["Hatch the eggs", "Save this flock instead", "Cancel"] { tab.click(label) }
+  expect tab.texts(css(".year")) == ["Spring 2"]
+  for label in ["New flock", "Start over"] { tab.click(label) }
+  expect tab.texts(css(".year")) == ["Spring 1"]
+  expect tab.has_text(css(".alert"), "isn’t being saved")
+  expect tab.stored(:local, "dancing-ground") == unreadable_save
+}
+
+test "the stack comes back once its save can be read" {
+  tab = open_unreadable_save()
+  pass_a_spring(tab)
+  tab.store(:local, "dancing-ground", well_fed_save)
+  pass_a_spring(tab)
+  tab.reload()
+  expect tab.count(css(".alert")) == 0 and tab.count(css(".edge")) == 13
+}
+
+test "a tab that hasn't heard of an unreadable save doesn't write over it" {
+  tab = open_sample()
+  tab.store(:local, "dancing-ground", unreadable_save, is_heard: false)
+  tab.click("Feed Ash")
+  expect tab.has_text(css(".alert"), "couldn’t be read")
+  expect tab.stored(:local, "dancing-ground") == unreadable_save
+}
+
+test "a yes doesn't replace a good save that another tab wrote while the question was open" {
+  tab = open_unreadable_save()
+  tab.click("Save this flock instead")
+  tab.store(:local, "dancing-ground", old_save, is_heard: false)
+  tab.click("Replace it")
+  expect tab.stored(:local, "dancing-ground") == old_save
+}
+
+test "if there's no room to replace an unreadable save, neither flock is lost" {
+  tab = open_unreadable_save()
+  pass_a_spring(tab)
+  tab.set_storage_full(true)
+  for label in ["Save this flock instead", "Replace it"] { tab.click(label) }
+  expect tab.has_text(css(".alert"), "couldn’t save it")
+  pass_a_spring(tab)
+  expect tab.texts(css(".year")) == ["Spring 3"]
+  expect tab.stored(:local, "dancing-ground") == unreadable_save
+}

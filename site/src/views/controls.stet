@@ -61,7 +61,9 @@ view Status() {
       <small>"A heart flies whenever a female sees a phrase that she likes."</small>
     } else {
       <strong>{favorite_line(playing.spring)}</strong>
-      if keeper.save_has_failed {
+      if keeper.save_is_unreadable {
+        <small>"This flock isn’t being saved."</small>
+      } else if keeper.save_has_failed {
         <small>"This browser couldn’t save the ground."</small>
       } else {
         <small>
