@@ -1,6 +1,6 @@
 // Finds each female a spot beside the male whom she chose. A dancer ends wherever his track does,
 // and may lie stretched out there, so no fixed spot near him is always free.
-import ../rules/patches { Patch }
+import ../rules/patches { Patch, flock_size }
 import ./geometry { Point, Rect }
 import ./layout
 import ./scene { Actor }
@@ -15,13 +15,27 @@ table rows_around(patch: Patch) -> List<F64> {
 
 // One spot for each choice. The dancers are as they stand or lie once the dancing is over.
 pub fn admirer_spots(choices: [Patch], dancers: [Actor]) -> List<Point> {
+  require choices.size == flock_size
+  claim result.size == flock_size
+  claim never panics
+
+  spots_beside_mates(choices, dancers) else front_row()
+}
+
+// No spring is known to need this. If one ever runs out of room, the females all line up in front
+// of their lookouts, where no dancer reaches, and the colors of their names show their mates.
+fn front_row() -> List<Point> {
+  List.filled_by(flock_size, place => layout.female_spot(place) + Point(0.0, 20.0))
+}
+
+fn spots_beside_mates(choices: [Patch], dancers: [Actor]) -> List<Point>? {
   var taken = dancers.flat_map(room_for_dancer), spots = List.filled(choices.size, Point(0.0, 0.0))
 
   // The nooks have the least room, so they go first.
   for patch in Patch.all.sorted_by(layout.radius_of) {
     admirers = List.filled_by(choices.size, place => place).filter(place => choices[place] == patch)
     if admirers.is_empty() { continue }
-    found = gather(admirers.size, patch, taken, dancers.map(tail_of))
+    found = try gather(admirers.size, patch, taken, dancers.map(tail_of))
     taken += found.flat_map(room_for_female)
 
     // They keep their order from left to right.
@@ -31,7 +45,9 @@ pub fn admirer_spots(choices: [Patch], dancers: [Actor]) -> List<Point> {
   spots
 }
 
-fn gather(count: Int, patch: Patch, taken: [Rect], tails: [Rect]) -> List<Point> {
+fn gather(count: Size, patch: Patch, taken: [Rect], tails: [Rect]) -> List<Point>? {
+  claim if result is some(found) { found.size == count }
+
   spots = best_first(patch, tails)
   own = spots.filter(spot => not is_nearer_another(spot, patch))
   spaced = first_free(count, own, taken)
@@ -40,19 +56,20 @@ fn gather(count: Int, patch: Patch, taken: [Rect], tails: [Rect]) -> List<Point>
   // More fit if each row is filled from its end. Any who still don't must stand further off.
   further = spots.filter(spot => is_nearer_another(spot, patch))
   var packed = first_free(count, own.sorted_by(spot => (spot.y, spot.x)) + further, taken)
-  if packed.size < count { panic("rows that cross the whole meadow ran out of room") }
+  if packed.size < count { return none }
 
   // Then each in turn moves to the best spot that the others have left her.
   preferred = own + further
   for _ in 0..count {
-    _ = packed.remove(0)
-    packed += first_free(1, preferred, taken + packed.flat_map(room_for_female))
+    hers = packed.remove(0)
+    best = first_free(1, preferred, taken + packed.flat_map(room_for_female))
+    packed.push(best.first() else hers)
   }
 
   packed
 }
 
-fn first_free(count: Int, spots: [Point], take taken: List<Rect>) -> List<Point> {
+fn first_free(count: Size, spots: [Point], take taken: List<Rect>) -> List<Point> {
   var found = List<Point>()
   for spot in spots {
     if found.size == count { break }

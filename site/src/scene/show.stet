@@ -28,6 +28,9 @@ pub type Show {
 }
 
 pub fn Show.new(year: Int, spring: Spring, onlookers: [Male] = []) -> Show {
+  // A spring is saved as its show is made, so a panic here would stop it from being held at all.
+  claim never panics
+
   var show = Show { year, spring, onlookers, goals: [] }
   dancers = Patch.all.map(patch => show.dancer(patch, show.closing_beat()))
   show.goals = admirer_spots(spring.verdicts.map(verdict => verdict.choice), dancers)
