@@ -23,7 +23,7 @@ pub live save_has_failed = @saved.has_failed
 fn wild_game() -> Game { Game(u32(Random.below(1_000_000_000))) }
 
 // A save that can't be read may be a good one that this build has wrong, so no move touches it.
-pub fn change<R: Owned>(make_change: pure fn(edit Game) -> R) -> R {
+fn change<R: Owned>(make_change: pure fn(edit Game) -> R) -> R {
   // A tab that was frozen hasn't heard what the others saved.
   @saved.read_again()
   if @saved.is_unreadable { make_change(edit @unsaved_game) } else { @saved.change(make_change) }
