@@ -108,14 +108,16 @@ pub fn Ground.neediest(self) -> Who? {
     }
   }
 
-  needy = Patch.all.filter(patch => @rehearse(patch).ran_out() and @can_feed(:male(Int(patch))))
-  prove every patch: Patch { needy.has(patch) == @is_needy(patch) } by {
-    prove Patch.all[Int(patch)] == patch
-    prove @rehearse(patch).ran_out() == (@spare_energy(patch) < 0)
-  }
-
+  needy = Patch.all.filter(patch => @needs_berry(patch))
   worst_fed = try needy.min_by(patch => @males[Int(patch)].berries)
   Who.male(Int(worst_fed))
+}
+
+fn Ground.needs_berry(self, patch: Patch) -> Bool {
+  claim result == @is_needy(patch)
+  claim never panics
+
+  @rehearse(patch).ran_out() and @can_feed(:male(Int(patch)))
 }
 
 spec fn Ground.is_needy(self, patch: Patch) -> Bool {
