@@ -54,6 +54,7 @@ pub fn Ground.can_feed(self, who: Who) -> Bool {
 
 pub fn Ground.feed(edit self, who: Who) {
   claim @berries_of(who) == old @berries_of(who) + (if old @can_feed(who) { 1 } else { 0 })
+  claim @berries_left() == old @berries_left() - (if old @can_feed(who) { 1 } else { 0 })
   claim leaves_others_alone(old self, self, who)
 
   if not @can_feed(who) { return }
@@ -150,7 +151,11 @@ pub fn Ground.feed_dancers(edit self) {
   claim @females == old @females and @males[patch_count..] == old @males[patch_count..]
   claim terminates
 
-  while @neediest() is some(who) { @feed(who) }
+  while @neediest() is some(who) {
+    decreases @berries_left()
+
+    @feed(who)
+  }
 }
 
 pub fn Ground.resurface(edit self, patch: Patch, surface: Surface) {
