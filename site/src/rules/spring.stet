@@ -56,12 +56,7 @@ proof fn meals_fit_the_basket(ground: Ground, program: Program, verdicts: Verdic
   require every place, verdict in verdicts { verdict.berries == ground.females[place].berries }
   claim program.sum(berries_behind) + verdicts.sum(verdict => verdict.berries) <= basket_size
 
-  prove every place, performance in program {
-    berries_behind(performance) == ground.males[place].berries
-  }
-
   prove program.sum(berries_behind) == ground.males[..patch_count].sum(male => male.berries)
-  prove verdicts.sum(verdict => verdict.berries) == ground.females.sum(female => female.berries)
 }
 
 // Each track belongs to the male who stood on that patch, with the food and the surface that he
