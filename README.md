@@ -25,10 +25,12 @@ It's a web page written in Stet, whose pages are experimental. It has been tried
    The field guide has 14 crazes to coax out of the flock.
 
 The game is saved in the browser. If its storage is full, the page says so and plays on unsaved.
+If the save can't be read, it's left as it is, and a wild flock is played unsaved under a warning.
+The stack comes back if a later visit can read it, and "Save this flock instead" gives it up.
 
 ## The rules, and what's proved
 
-These are proved for every flock, in site/src/rules.
+These are proved for every flock. The claims are in site/src/rules, unless another place is named.
 
 - **A female chooses only among dances that she watched.** Her choice is one of the three patches in
   view of where she stands, and she scored none of them higher. Nothing out of her sight can sway
@@ -42,18 +44,55 @@ These are proved for every flock, in site/src/rules.
 - **Each saved track matches the steps that he performed, in order.** A track is the start of the
   dance of the male who was on that patch, as far as his energy took him on that surface. Holding a
   spring adds its record to the stack, and changes no earlier one.
-- The flock never eats more than the basket held, and moving males never loses or doubles one.
+- **A chick's father is the male whom its mother chose.** Holding a spring hatches one son and one
+  daughter from each nest, and nobody else. They find a full basket and the surfaces that were left.
+- **A son's dance comes from his parents' dances,** in the way that his label says. It's his
+  father's, either unchanged, or with a phrase repeated, one step changed or a short run forgotten.
+  Or it's the start of his father's and the end of the one that his mother carries. Steps past the
+  48th are lost. A daughter carries her father's dance unchanged.
+- **A daughter's taste comes from her parents' tastes,** and so does the one that a son carries. One
+  phrase is her mother's and one her father's, each with at most one step changed, added or dropped.
+- **All eight nests are shared out in turn.** The best fed female goes first, then the most
+  impressed, then the leftmost. Each takes one nest and another for each berry, until none are left.
+  So she never has fewer than one who ate less, and if no female ate, each has one.
+- **A chore changes only what it's for.** Giving or taking back a berry changes that animal's meal
+  and nothing else, and only a full stomach or an empty basket stops a feeding. Laying a surface
+  changes only that patch. Moving males never loses or doubles one, or reorders the others. The
+  flock never eats more than the basket held.
+- **"Feed the dancers" lets every dancer finish,** unless he's full or the basket is empty. It feeds
+  nobody else, takes nothing back and gives no dancer more than he needs. None whom it feeds ends up
+  more than a berry ahead of one who's still short.
+- **Every game that this build saves reads back as the same game.** That's proved of its JSON text.
+- **Only two functions write the save** (site/src/app.stet). One makes the moves, and one replaces an
+  unreadable save. That one, and starting over, are only called after a yes in a dialog.
+- **Holding a spring and finding the admirers' spots can't panic** (the latter in site/src/scene).
+  That leaves out the random draw of how a dance changes, which is only tested.
+
+The proofs take some of Stet's library on trust, along with its experimental model of a page.
+
+These are checked whenever a save is read, and one that breaks any is refused.
+
+- The flock, its dances, its phrases and its meals are of the allowed sizes, and fit the basket.
+- On each slab, a male had the energy of some meal, and his track is as much of his dance as that
+  paid for. A female stood at her own lookout, and chose one of the best that she could see from it.
+  The dancers and the females ate no more than one basket between them.
+
+Reading doesn't check how a slab's ties went, that one year's flock descends from the last, or that
+names differ.
 
 These are only tested.
 
 - The figures that those rules use: each step's cost, a berry's energy and who can see which patch.
+- How often each change to a dance or a phrase turns up, and that no two in a flock share a name.
 - That the dancers act out their tracks, and that the marks, slabs, lists and scores show them.
+- That every admirer finds room near her mate. No spring is known in which one doesn't.
 - That the picture of the matches shows each female's name, mate and nests, and that nothing of hers
   covers a head, a nest, a name or an energy bar.
-- Writing the stack to the browser and reading it back, and refusing a save that breaks a rule.
+- That the browser keeps the save, that saves from earlier builds open, and that a move leaves an
+  unreadable save alone.
 - That the three whom a female watches are listed nearest first.
-- Sharing out the nests, inheritance, and naming the craze.
-- The pointer, the keys, two tabs at once and narrow screens.
+- Naming the craze.
+- That each control does the right chore, and the pointer, the keys, two tabs and narrow screens.
 
 A test runs a spring with the sound on, but nothing checks how it sounds.
 
@@ -63,7 +102,8 @@ A test runs a spring with the sound on, but nothing checks how it sounds.
 - A female always chooses someone. A tie goes to the nearest dancer, even if she liked none.
 - Admirers gather wherever there's room around their mate, and the males in the wings walk off. A
   crowd at the Mound may spread toward the other patches, and a female may stand in front of a tail.
-  Names may cross while the females are still walking.
+  Names may cross while the females are still walking. If there were ever no room, all eight would
+  line up at the front, and only the colors of their names would show their mates.
 - Appearances of a phrase may overlap, so three hops hold "hop, hop" twice.
 - A male's energy has run out when he can't pay for his next step, even if a little is left.
 - Both sexes carry a dance and a taste, which lets the two spread together.
@@ -76,7 +116,8 @@ has the markup. The state is beside app.stet: keeper.stet has the save, theater.
 that's playing, and hand.stet the pointer.
 
 A saved spring is checked against the rules as it's read. So a change to the steps' costs, the
-scoring or the lookouts' views would make old saves unreadable, unless it comes with a migration.
+scoring, the lookouts, a berry's energy or the basket could make old saves unreadable, unless it
+comes with a migration. Earlier builds wrote the two saves in site/src, so never remake them.
 The rule for ties binds only new springs: a saved one keeps its matches, however its ties went.
 
 The page uses Stet's look, icons, dialog, tabs and extra/sortable. It leaves these parts:
