@@ -118,3 +118,14 @@ test "if there's no room to replace an unreadable save, neither flock is lost" {
   expect tab.texts(css(".year")) == ["Spring 3"]
   expect tab.stored(:local, "dancing-ground") == unreadable_save
 }
+
+test "a tab with moves that it couldn't save doesn't write them over an unreadable save" {
+  tab = open_sample()
+  tab.set_storage_full(true)
+  tab.click("Feed Ash")
+  tab.set_storage_full(false)
+  tab.store(:local, "dancing-ground", unreadable_save)
+  for label in ["Let them dance", "Skip to the matches"] { tab.click(label) }
+  expect tab.texts(css(".controls small")) == ["This browser couldn’t save the ground."]
+  expect tab.stored(:local, "dancing-ground") == unreadable_save
+}
