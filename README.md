@@ -30,7 +30,7 @@ The stack comes back if a later visit can read it, and "Save this flock instead"
 
 ## The rules, and what's proved
 
-These are proved for every flock. The claims are in site/src/rules, unless another place is named.
+These are proved for every flock. The claims are in site/src/rules, unless it says otherwise.
 
 - **A female chooses only among dances that she watched.** Her choice is one of the three patches in
   view of where she stands, and she scored none of them higher. Nothing out of her sight can sway
@@ -63,8 +63,8 @@ These are proved for every flock. The claims are in site/src/rules, unless anoth
   nobody else, takes nothing back and gives no dancer more than he needs. None whom it feeds ends up
   more than a berry ahead of one who's still short.
 - **Every game that this build saves reads back as the same game.** That's proved of its JSON text.
-- **Only two functions write the save** (site/src/app.stet). One makes the moves, and one replaces an
-  unreadable save. That one, and starting over, are only called after a yes in a dialog.
+- **Only two functions write the save** (site/src/app.stet). One makes the moves, and one replaces
+  an unreadable save. That one, and starting over, are only called after a yes in a dialog.
 - **Holding a spring and finding the admirers' spots can't panic** (the latter in site/src/scene).
   That leaves out the random draw of how a dance changes, which is only tested.
 
@@ -117,7 +117,9 @@ that's playing, and hand.stet the pointer.
 
 A saved spring is checked against the rules as it's read. So a change to the steps' costs, the
 scoring, the lookouts, a berry's energy or the basket could make old saves unreadable, unless it
-comes with a migration. Earlier builds wrote the two saves in site/src, so never remake them.
+comes with a migration. Earlier builds wrote the two saves in site/src, so don't remake
+them.
+
 The rule for ties binds only new springs: a saved one keeps its matches, however its ties went.
 
 The page uses Stet's look, icons, dialog, tabs and extra/sortable. It leaves these parts:
