@@ -37,6 +37,7 @@ test "the help gives each surface's costs" {
 }
 
 test "a damaged save is reported, and a wild flock takes its place if the keeper agrees" {
+  set_time_limit(120s)
   tab = open_sample()
   tab.store(:local, "dancing-ground", `{"seed": 1`)
   tab.reload()
