@@ -129,3 +129,19 @@ test "a tab with moves that it couldn't save doesn't write them over an unreadab
   expect tab.texts(css(".controls small")) == ["This browser couldn’t save the ground."]
   expect tab.stored(:local, "dancing-ground") == unreadable_save
 }
+
+test "a yes to starting over doesn't wipe a stack that turned up while the question was open" {
+  tab = open_unreadable_save()
+  tab.click("New flock")
+  tab.store(:local, "dancing-ground", well_fed_save)
+  tab.click("Start over")
+  expect tab.stored(:local, "dancing-ground") == well_fed_save
+}
+
+test "a tab that has fallen behind doesn't hold a spring for a flock that it hasn't shown" {
+  tab = open_sample()
+  tab.store(:local, "dancing-ground", well_fed_save, is_heard: false)
+  tab.click("Let them dance")
+  expect tab.texts(css(".year")) == ["Spring 13"] and tab.is_visible("Let them dance")
+  expect tab.stored(:local, "dancing-ground") == well_fed_save
+}
