@@ -1,6 +1,7 @@
 import json
-import test_tabs { BrowserTab, css }
-import ./pages { open_sample, pass_a_spring }
+import test_tabs { BrowserTab, css, wait }
+import ./pages { open_game, open_sample, pass_a_spring }
+import ./rules/helpers { sample_game }
 import ./scene/layout
 
 with test_tabs
@@ -144,4 +145,55 @@ test "a tab that has fallen behind doesn't hold a spring for a flock that it has
   tab.click("Let them dance")
   expect tab.texts(css(".year")) == ["Spring 13"] and tab.is_visible("Let them dance")
   expect tab.stored(:local, "dancing-ground") == well_fed_save
+}
+
+type Move =
+  | feed
+  | take_back
+  | feed_dancers
+  | resurface
+  | reorder
+  | carry
+  | dance
+  | hurry
+  | start_over
+
+fn make_move(tab: BrowserTab, move: Move) {
+  match move {
+    :feed => tab.click("Feed Ash")
+    :take_back => tab.click("Take a berry from Ash")
+    :feed_dancers => tab.click("Feed the dancers")
+    :resurface => tab.type("Surface of The Mound", "Moss")
+    :reorder => for key in ["space", "down", "space"] { tab.press_in("Move Ash", key) }
+    :carry => {
+      scale = tab.bounding_box(css("#ground")).width / layout.width
+      tab.finger_down(css("#ground"), 380.0 * scale, 490.0 * scale)
+      tab.finger_move(css("#ground"), 830.0 * scale, 490.0 * scale)
+      tab.finger_up()
+    }
+    :dance => tab.click("Let them dance")
+    :hurry => tab.click("Run 10 springs")
+    :start_over => for label in ["New flock", "Start over"] { tab.click(label) }
+  }
+
+  wait(1s)
+}
+
+test "no move changes any flock but the one that was showing, and the tab then catches up" {
+  set_time_limit(120s)
+  var shown = sample_game()
+  shown.ground.feed(:male(0))
+
+  // Another tab has started over, or gone on a year. Any move would change what it saved.
+  var newer = Game(each(2, shown.seed))
+  if newer.seed == shown.seed { newer.hold_spring() }
+  newer.ground = shown.ground
+  newer.ground.swap_males(1, 7)
+
+  tab = open_game(shown)
+  tab.store(:local, "dancing-ground", json.encode(newer), is_heard: false)
+  make_move(tab, each(Move.all))
+  expect tab.stored(:local, "dancing-ground") == json.encode(newer)
+  expect tab.texts(css(".notebook h3"))[..2] == ["Ash", "Hob"]
+  expect tab.value("Surface of The Mound") == "earth"
 }
