@@ -9,6 +9,9 @@ import ./scene/show { Show }
 
 const save_key = "dancing-ground"
 
+// A flock lasts for one year of one game.
+pub type FlockId { seed: u32, year: Int }
+
 // This is played until there's a save, and for as long as the save can't be read.
 var unsaved_game = wild_game()
 live saved = storage.slot(save_key, @unsaved_game)
@@ -17,15 +20,21 @@ pub live ground = @saved.value.ground
 pub live springs = @saved.value.springs
 pub live seed = @saved.value.seed
 pub live year = @saved.value.year()
+pub live flock_id = FlockId { seed: @seed, year: @year }
 pub live save_is_unreadable = @saved.is_unreadable
 pub live save_has_failed = @saved.has_failed
 
 fn wild_game() -> Game { Game(u32(Random.below(1_000_000_000))) }
 
-// A save that can't be read may be a good one that this build has wrong, so no move touches it.
-fn change<R: Owned>(make_change: pure fn(edit Game) -> R) -> R {
+// A move is meant for the flock that's showing. Returns none, and changes nothing, if that has
+// gone.
+fn change<R: Owned>(make_change: pure fn(edit Game) -> R) -> ignorable R? {
   // A tab that was frozen hasn't heard what the others saved.
+  shown = @flock_id
   @saved.read_again()
+  if @flock_id != shown { return none }
+
+  // A save that can't be read may be a good one that this build has wrong, so no move touches it.
   if @saved.is_unreadable { make_change(edit @unsaved_game) } else { @saved.change(make_change) }
 }
 
@@ -38,9 +47,10 @@ pub fn replace_unreadable_save() -> Bool {
   Storage.set(:local, save_key, json.encode(@unsaved_game))
 }
 
-pub fn start_over() {
+// Returns false if the game has moved on from the flock that the keeper agreed to give up.
+pub fn start_over(given_up: FlockId) -> Bool {
   wild = wild_game()
-  change(game => game = wild)
+  @flock_id == given_up and change(game => game = wild) is not none
 }
 
 pub fn feed(who: Who) { change(game => game.ground.feed(who)) }
@@ -54,8 +64,9 @@ pub fn resurface(patch: Patch, surface: Surface) {
   change(game => game.ground.resurface(patch, surface))
 }
 
-pub fn hold_spring() -> Show {
+pub fn hold_spring(feeds_dancers: Bool) -> Show? {
   change(game => {
+    if feeds_dancers { game.ground.feed_dancers() }
     onlookers = game.ground.males[patch_count..].list()
     game.hold_spring()
     Show(game.springs.size, game.springs[game.springs.size - 1], onlookers)

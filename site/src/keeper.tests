@@ -137,6 +137,12 @@ test "a yes to starting over doesn't wipe a stack that turned up while the quest
   tab.store(:local, "dancing-ground", well_fed_save)
   tab.click("Start over")
   expect tab.stored(:local, "dancing-ground") == well_fed_save
+
+  // The keeper is asked again, about the stack that's there now.
+  expect tab.has_text(css("dialog"), "now at spring 13")
+  tab.click("Start over")
+  tab.reload()
+  expect tab.texts(css(".year")) == ["Spring 1"] and tab.count(css(".alert")) == 0
 }
 
 test "a tab that has fallen behind doesn't hold a spring for a flock that it hasn't shown" {

@@ -14,8 +14,8 @@ pub live steps_shown = steps_done(@beat)
 pub live is_in_suspense = @act == :dancing and not @is_replay
 
 // The spring is settled and saved before it's played, so leaving halfway through loses nothing.
-pub fn begin_spring() {
-  @playing = keeper.hold_spring()
+pub fn begin_spring(feeds_dancers: Bool = false) {
+  @playing = keeper.hold_spring(feeds_dancers)
   @is_replay = false
   @beat = opening_beat
 }
@@ -38,8 +38,8 @@ pub action hurry() {
   skip if running
 
   for _ in 0..years_to_hurry {
-    keeper.feed_dancers()
-    begin_spring()
+    begin_spring(feeds_dancers: true)
+    if @playing is none { return }
     skip_to_end()
     await sleep(700ms)
   }

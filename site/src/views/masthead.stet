@@ -34,13 +34,16 @@ pub view Masthead() {
 
 fn offer_new_flock() {
   theater.hurry.stop()
-  detail = "This flock, its stack of tracks and its field guide will be gone for good."
-  if await dialog.confirm(
-    "Start over with a wild flock?",
-    detail: detail,
-    accept: "Start over",
-    is_destructive: true,
-  ) {
-    keeper.start_over()
+  var news = ""
+  loop {
+    asked_about = keeper.flock_id
+    is_agreed = await dialog.confirm(
+      "Start over with a wild flock?",
+      detail: "{news}This flock, its stack of tracks and its field guide will be gone for good.",
+      accept: "Start over",
+      is_destructive: true,
+    )
+    if not is_agreed or keeper.start_over(asked_about) { return }
+    news = "Another tab has changed the game, which is now at spring {keeper.year}. "
   }
 }
