@@ -3,6 +3,7 @@ import json
 import storage
 import ./rules/animals { Who }
 import ./rules/game { Game }
+import ./rules/ground { Ground }
 import ./rules/patches { Patch, Place, patch_count }
 import ./rules/steps { Surface }
 import ./scene/show { Show }
@@ -26,8 +27,7 @@ pub live save_has_failed = @saved.has_failed
 
 fn wild_game() -> Game { Game(u32(Random.below(1_000_000_000))) }
 
-// A move is meant for the flock that's showing. Returns none, and changes nothing, if that has
-// gone.
+// A move is meant for the flock that's showing. If that has gone, this only returns none.
 fn change<R: Owned>(make_change: pure fn(edit Game) -> R) -> ignorable R? {
   // A tab that was frozen hasn't heard what the others saved.
   shown = @flock_id
@@ -53,16 +53,15 @@ pub fn start_over(given_up: FlockId) -> Bool {
   @flock_id == given_up and change(game => game = wild) is not none
 }
 
-pub fn feed(who: Who) { change(game => game.ground.feed(who)) }
-pub fn take_back(who: Who) { change(game => game.ground.take_back(who)) }
-pub fn feed_dancers() { change(game => game.ground.feed_dancers()) }
-pub fn move_male(from: Place, to: Place) { change(game => game.ground.move_male(from, to)) }
+// A chore is given only the ground, so none can reach the stack.
+fn tend(chore: pure fn(edit Ground)) { change(game => chore(edit game.ground)) }
 
-pub fn swap_males(one: Place, other: Place) { change(game => game.ground.swap_males(one, other)) }
-
-pub fn resurface(patch: Patch, surface: Surface) {
-  change(game => game.ground.resurface(patch, surface))
-}
+pub fn feed(who: Who) { tend(it => it.feed(who)) }
+pub fn take_back(who: Who) { tend(it => it.take_back(who)) }
+pub fn feed_dancers() { tend(it => it.feed_dancers()) }
+pub fn move_male(from: Place, to: Place) { tend(it => it.move_male(from, to)) }
+pub fn swap_males(one: Place, other: Place) { tend(it => it.swap_males(one, other)) }
+pub fn resurface(patch: Patch, surface: Surface) { tend(it => it.resurface(patch, surface)) }
 
 pub fn hold_spring(feeds_dancers: Bool) -> Show? {
   change(game => {
