@@ -69,6 +69,15 @@ test "a click feeds the animal under it, until it's full" {
   expect tab.texts(css(".feeder .berries")).join("") == "03000000"
 }
 
+test "a click on a male's tail feeds him, and leaves his patch as it is" {
+  var game = sample_game()
+  game.ground = like_minded_ground(["ss", "h".repeat(48), "ss", "ss", "ss"])
+  tab = open_game(game)
+  drag(tab, [(290.0, 468.0)])
+  expect tab.value("Surface of West Ring") == "earth"
+  expect tab.texts(css(".feeder .berries")).join("") == "01000000"
+}
+
 test "a click on a patch lays the surface that the hint promised" {
   tab = open_sample()
   drag(tab, [(280.0, 530.0)])
