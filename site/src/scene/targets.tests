@@ -1,0 +1,47 @@
+import test_tabs { css, wait }
+import ../pages { hex, letter_of, open_game }
+import ../rules/ground { Ground }
+import ../rules/helpers { like_minded_ground, sample_game }
+
+// No two males who stand together have feathers of one color.
+fn ground_with_tails(feathers: Int) -> Ground {
+  dances = ["s", "b", "h", "h", "s"].map(step => step.repeat(feathers))
+  like_minded_ground(dances.map(dance => dance[..]))
+}
+
+test "wherever a feather, a crest or a throat is painted, the pointer is on its owner"
+    with test_tabs {
+  set_time_limit(120s)
+  var game = sample_game()
+  game.ground = ground_with_tails(each(4, 16, 48))
+  tab = open_game(game)
+  wait(200ms)
+  scale = tab.bounding_box(css("#ground")).width / layout.width
+
+  var found = 0, missed = List<(Int, Int)>()
+  for y in 140..700 by 11 {
+    for x in 0..1200 by 11 {
+      color = hex(tab.color_at(css("#ground"), F64(x) * scale, F64(y) * scale))
+      feather = letter_of(color)
+      if feather == "." and color is not "#e0455a" | "#f6ead6" | "#f8e6c4" { continue }
+      found += 1
+      is_owner = match target_at(Point(F64(x), F64(y))) {
+        some(:animal(:male(place))) =>
+          feather == "." or feather == game.ground.males[place].genes.dance[0].letter()
+        some(:animal(:female(place))) => (F64(x) - layout.female_spot(place).x).abs() < 70.0
+        else => false
+      }
+
+      if not is_owner { missed.push((x, y)) }
+    }
+  }
+
+  expect found > 20 and missed == []
+}
+
+test "no tail takes the pointer from the sides or the front of a patch" {
+  patch = each(Patch.all)
+  for offset in [Point(-90.0, 0.0), Point(90.0, 0.0), Point(0.0, 30.0)] {
+    expect target_at(layout.center_of(patch) + offset) == Target.floor(patch)
+  }
+}
