@@ -17,7 +17,7 @@ var press: Press? = none
 pub var eater: Who? = none
 
 pub live hovered: Target? = if @position is some(position) and theater.playing is none {
-  target_at(position)
+  target_at(position, keeper.ground)
 } else {
   none
 }
@@ -50,7 +50,7 @@ pub fn release(event: PointerEvent) {
   if ended.pointer_id != event.id { return }
   if not ended.has_moved {
     tap(ended.target)
-  } else if @carried is some(from) and landing_at(point_of(event)) is some(to) {
+  } else if @carried is some(from) and landing_at(point_of(event), keeper.ground) is some(to) {
     keeper.swap_males(from, to)
   }
 

@@ -1,9 +1,7 @@
 // A small feathered theropod. Each part is drawn facing right, around its own joint.
 import browser
-import math { pi }
-import ../rules/steps { Step }
 import ../scene/poses { Pose }
-import ../scene/scene { Actor }
+import ../scene/scene { Actor, Fan }
 import ./pen { Pen, line, oval, placed, shape, step_color }
 import ./trinkets { paint_stars }
 
@@ -42,7 +40,7 @@ pub fn paint_dinosaur(pen: Pen, actor: Actor) {
     oval(pen, "#20180f30", -4.0, 1.0, 36.0 - pose.lift * 0.3, 7.0)
     pen.translate(0, -pose.lift)
     leg(pen, coat.shade, "#2b2024", hip, 8.0 - pose.stride, 0.0)
-    placed(pen, 0.0, hip, turn: pose.lean, () => body(pen, coat, pose, actor.plumes))
+    placed(pen, 0.0, hip, turn: pose.lean, () => body(pen, coat, actor))
     leg(
       pen,
       coat.back,
@@ -55,8 +53,9 @@ pub fn paint_dinosaur(pen: Pen, actor: Actor) {
   })
 }
 
-fn body(pen: Pen, coat: Coat, pose: Pose, plumes: [Step]) {
-  placed(pen, -12.0, -3.0, turn: pose.tail * 0.85 - 0.15, () => tail(pen, coat, pose.tail, plumes))
+fn body(pen: Pen, coat: Coat, actor: Actor) {
+  pose = actor.pose
+  placed(pen, -12.0, -3.0, turn: pose.tail_turn(), () => tail(pen, coat, actor))
   shape(
     pen,
     coat.back,
@@ -101,19 +100,16 @@ fn head(pen: Pen, coat: Coat, pose: Pose) {
   }
 }
 
-fn tail(pen: Pen, coat: Coat, openness: F64, plumes: [Step]) {
-  placed(pen, -44.0, -3.0, () => fan(pen, coat, openness, plumes))
+fn tail(pen: Pen, coat: Coat, actor: Actor) {
+  placed(pen, -44.0, -3.0, () => fan(pen, coat, actor))
   shape(pen, coat.back, "M4 -16 Q-22 -6 -47 -8 Q-52 -3 -47 2 Q-24 12 4 15 z")
   line(pen, coat.shade, 3.0, "M-20 -7 v7 M-29 -6 v6 M-38 -6 v5")
 }
 
-// A longer dance makes a wider and taller fan, so that a fashion can be seen to get out of hand.
-fn fan(pen: Pen, coat: Coat, openness: F64, plumes: [Step]) {
-  count = F64(plumes.size)
-  spread = min(0.3 * count, 2.2 + 0.035 * count) * (0.25 + 0.75 * openness)
-  length = if coat.is_male { 32.0 + 1.25 * count } else { 25.0 }
-  for at, step in plumes {
-    turn = pi + 0.22 * spread + spread * ((F64(at) + 0.5) / count - 0.5)
+fn fan(pen: Pen, coat: Coat, actor: Actor) {
+  Fan { middle, spread, length } = actor.fan()
+  for at, step in actor.plumes {
+    turn = middle + spread * ((F64(at) + 0.5) / F64(actor.plumes.size) - 0.5)
     placed(pen, 0.0, 0.0, turn: turn, () => {
       feather(pen, coat.shade, length + 2.5, 8.0)
       feather(pen, step_color(step), length, 6.2)

@@ -3,6 +3,9 @@ import math { pi, tau }
 import ../rules/steps { Step }
 import ./geometry { ease }
 
+// A waiting animal's tail sways to either side of this.
+pub const resting_tail = 0.7
+
 pub data Pose {
   lean: F64 = 0.0,  // How far the body tips forward.
   nod: F64 = 0.0,   // How far the neck tips forward from the body.
@@ -16,12 +19,15 @@ pub data Pose {
   dizziness: F64 = 0.0,  // How far the stars have gone round his head, if he has collapsed.
 }
 
+// How far the tail is raised from the line of the body.
+pub fn Pose.tail_turn(self) -> F64 { @tail * 0.85 - 0.15 }
+
 pub fn idle(time: F64) -> Pose {
   Pose {
     lean: 0.03 * (time * 1.7).sin(),
     nod: 0.1 * (time * 0.9).sin(),
     crouch: 1.0 + (time * 2.1).sin(),
-    tail: 0.7 + 0.08 * (time * 1.3).sin(),
+    tail: resting_tail + 0.08 * (time * 1.3).sin(),
     eyes_shut: time.floor_mod(4.3) < 0.12,
   }
 }

@@ -1,4 +1,5 @@
 // A description of one frame, which the painters draw without knowing the rules.
+import math { pi }
 import ../rules/animals { Who }
 import ../rules/ground { Ground }
 import ../rules/patches { Patch, Place, flock_size, lookout_at, patch_count }
@@ -41,6 +42,17 @@ pub data Scene {
 
 pub fn Actor.scale(self) -> F64 {
   if @who is :female(_) { layout.female_scale_at(@spot) } else { layout.scale_at(@spot) }
+}
+
+// The feathers at the end of a tail. Its middle and its spread are angles.
+pub data Fan { middle: F64, spread: F64, length: F64 }
+
+// A longer dance makes a wider and taller fan, so that a fashion can be seen to get out of hand.
+pub fn Actor.fan(self) -> Fan {
+  count = F64(@plumes.size)
+  spread = min(0.3 * count, 2.2 + 0.035 * count) * (0.25 + 0.75 * @pose.tail)
+  length = if @who is :male(_) { 32.0 + 1.25 * count } else { 25.0 }
+  Fan { middle: pi + 0.22 * spread, spread, length }
 }
 
 // The flock as it waits for the dancing to begin.

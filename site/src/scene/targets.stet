@@ -1,12 +1,19 @@
 // What's under the pointer while the flock is waiting.
 import ../rules/animals { Who }
+import ../rules/ground { Ground }
 import ../rules/patches { Patch, Place, flock_size }
 import ./geometry { Point }
 import ./layout
+import ./poses { Pose, resting_tail }
+import ./scene { Actor, waiting_scene }
 
 pub type Target = animal(Who) | floor(Patch)
 
-pub fn target_at(point: Point) -> Target? {
+pub fn target_at(point: Point, ground: Ground) -> Target? {
+  // A long tail may reach behind a neighbor's head.
+  touched = waiting_scene(ground, 0.0).actors.filter(actor => is_on_head_or_tail(point, actor))
+  if touched.max_by(actor => actor.spot.y) is some(foremost) { return Target.animal(foremost.who) }
+
   for place in 0..flock_size {
     if is_on_body(point, layout.male_spot(place), 6.0) { return Target.animal(:male(place)) }
     if is_on_body(point, layout.female_spot(place), 70.0) { return Target.animal(:female(place)) }
@@ -16,12 +23,26 @@ pub fn target_at(point: Point) -> Target? {
 }
 
 // The place that a male takes if he's put down here.
-pub fn landing_at(point: Point) -> Place? {
-  match try target_at(point) {
+pub fn landing_at(point: Point, ground: Ground) -> Place? {
+  match try target_at(point, ground) {
     :animal(:male(place)) => place
     :animal(:female(_)) => none
     :floor(patch) => Int(patch)
   }
+}
+
+// Both are measured from the feet of a full-sized animal who faces right, with room to sway.
+fn is_on_head_or_tail(point: Point, actor: Actor) -> Bool {
+  (head, root_of_fan) = (Point(32.0, -95.0), Point(-50.0, -66.0))
+  var offset = (point - actor.spot) / actor.scale()
+  if actor.faces_left { offset.x = -offset.x }
+  if offset.distance(head) < 34.0 { return true }
+
+  resting = Actor { ..actor, pose: Pose { tail: resting_tail } }
+  (fan, outward) = (resting.fan(), offset - root_of_fan)
+  off_middle = outward.y.atan2(outward.x) - resting.pose.tail_turn() - fan.middle
+  offset.distance(root_of_fan) < fan.length + 10.0
+    and off_middle.cos() > (fan.spread / 2.0 + 0.3).cos()
 }
 
 fn is_on_body(point: Point, feet: Point, reach_below: F64) -> Bool {

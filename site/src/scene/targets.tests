@@ -25,7 +25,7 @@ test "wherever a feather, a crest or a throat is painted, the pointer is on its 
       feather = letter_of(color)
       if feather == "." and color is not "#e0455a" | "#f6ead6" | "#f8e6c4" { continue }
       found += 1
-      is_owner = match target_at(Point(F64(x), F64(y))) {
+      is_owner = match target_at(Point(F64(x), F64(y)), game.ground) {
         some(:animal(:male(place))) =>
           feather == "." or feather == game.ground.males[place].genes.dance[0].letter()
         some(:animal(:female(place))) => (F64(x) - layout.female_spot(place).x).abs() < 70.0
@@ -40,8 +40,8 @@ test "wherever a feather, a crest or a throat is painted, the pointer is on its 
 }
 
 test "no tail takes the pointer from the sides or the front of a patch" {
-  patch = each(Patch.all)
+  (patch, ground) = (each(Patch.all), ground_with_tails(each(2..=48)))
   for offset in [Point(-90.0, 0.0), Point(90.0, 0.0), Point(0.0, 30.0)] {
-    expect target_at(layout.center_of(patch) + offset) == Target.floor(patch)
+    expect target_at(layout.center_of(patch) + offset, ground) == Target.floor(patch)
   }
 }

@@ -26,7 +26,7 @@ fn current_scene(time: F64) -> Scene {
   if hand.eater is some(who) { scene.set_eating(who, time) }
   if hand.carried is some(place) and hand.position is some(point) {
     scene.set_carried(place, point, time)
-    if landing_at(point) is some(landing) { scene.show_sight_lines(:male(landing)) }
+    if landing_at(point, keeper.ground) is some(landing) { scene.show_sight_lines(:male(landing)) }
   } else if hand.hovered is some(:animal(who)) {
     scene.show_sight_lines(who)
   }
