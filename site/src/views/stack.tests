@@ -1,5 +1,7 @@
+import json
 import test_tabs { BrowserTab, css }
 import ../pages { beads, hex, letter_of, open_sample, pass_a_spring }
+import ../rules/helpers { sample_game }
 import ../scene/layout
 
 with test_tabs
@@ -55,6 +57,17 @@ test "years later, a slab's face and edge still show just the steps that were da
 
   pass_a_spring(tab)
   expect tab.texts(css(".face h3")) == ["Slab 4"]
+}
+
+test "if another tab's spring is saved in place of this one's, the slab shows the one that was kept" {
+  tab = open_sample()
+  pass_a_spring(tab)
+  var kept = sample_game()
+  kept.ground.swap_males(0, 7)
+  kept.hold_spring()
+  tab.store(:local, "dancing-ground", json.encode(kept))
+  expect beads(tab, ".face")[0] == "BBBBB"
+  expect tracks_on_face(tab)[0] == "BBBBB........."
 }
 
 test "a slab names its craze" {
