@@ -22,6 +22,20 @@ fn tracks_on_face(tab: BrowserTab) -> List<Text> {
   )
 }
 
+// The same for the first six places of each row. Both expect the longest track to have five steps.
+fn tracks_on_edge(tab: BrowserTab, year: Int) -> List<Text> {
+  edge = css("[aria-label='Slab {year}'] canvas")
+  scale = tab.bounding_box(edge).width / edge_width
+  List.filled_by(
+    5,
+    row => List
+      .filled_by(6, at => {
+        letter_of(hex(tab.color_at(edge, F64(193 + 8 * at) * scale, F64(6 + 5 * row))))
+      })
+      .join(""),
+  )
+}
+
 test "a slab joins the stack once the dancing is over" {
   tab = open_sample()
   tab.click("Let them dance")
@@ -42,18 +56,7 @@ test "years later, a slab's face and edge still show just the steps that were da
   expect tab.texts(css(".edge b")) == ["3", "2", "1"] and tab.texts(css(".face h3")) == ["Slab 3"]
   tab.click("Slab 1")
   expect tracks_on_face(tab) == first_tracks.map(track => track + ".".repeat(14 - track.size))
-
-  edge = css("[aria-label='Slab 1'] canvas")
-  scale = tab.bounding_box(edge).width / edge_width
-  rows = List.filled_by(
-    5,
-    row => List
-      .filled_by(6, at => {
-        letter_of(hex(tab.color_at(edge, F64(193 + 8 * at) * scale, F64(6 + 5 * row))))
-      })
-      .join(""),
-  )
-  expect rows == ["SBSBS.", "HHH...", "BBS...", "HHHHH.", "SBHSB."]
+  expect tracks_on_edge(tab, 1) == ["SBSBS.", "HHH...", "BBS...", "HHHHH.", "SBHSB."]
 
   pass_a_spring(tab)
   expect tab.texts(css(".face h3")) == ["Slab 4"]
@@ -68,6 +71,27 @@ test "if another tab's spring is saved in place of this one's, the slab shows th
   tab.store(:local, "dancing-ground", json.encode(kept))
   expect beads(tab, ".face")[0] == "BBBBB"
   expect tracks_on_face(tab)[0] == "BBBBB........."
+}
+
+fn dotted_tracks(spring: Spring, places: Int) -> List<Text> {
+  spring.program.map(it => it.track.map(step => step.letter()).join("").pad_end(places, fill: '.'))
+}
+
+test "whatever stack another tab saves next, every picture shows its year's saved tracks" {
+  set_time_limit(120s)
+  tab = open_sample()
+
+  // Each has another male on the Mound in its first year, and is taller, shorter or as tall.
+  for first_male, years in [2, 2, 3, 1, 1, 3] {
+    var game = sample_game()
+    game.ground.swap_males(0, first_male)
+    for _ in 0..years { game.hold_spring() }
+    tab.store(:local, "dancing-ground", json.encode(game))
+    expect tracks_on_face(tab) == dotted_tracks(game.springs[years - 1], 14)
+    for at, spring in game.springs {
+      expect tracks_on_edge(tab, at + 1) == dotted_tracks(spring, 6)
+    }
+  }
 }
 
 test "a slab names its craze" {
