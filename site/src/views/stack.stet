@@ -52,13 +52,17 @@ view Slabs() {
   </div>
 }
 
+// A canvas is painted once, so each is keyed by its spring, which another tab's save may replace.
 view Edge(year: Int, is_open: Bool, on.pick) {
+  spring = keeper.springs.get(year - 1) else return
+
   <button class="plain edge" aria-label="Slab {year}" aria-pressed={is_open} on.click={on.pick()}>
     <b>"{year}"</b>
     <canvas
+      key={spring}
       on.mount={
         if fresh_pen(element, edge_width, edge_height) is some(pen) {
-          paint_edge(pen, year, keeper.springs[year - 1])
+          paint_edge(pen, year, spring)
         }
       }
     ></canvas>
@@ -81,6 +85,7 @@ view Face(year: Int, spring: Spring) {
       <button on.click={watch_again()}><Icon name={icons.play}/>"Watch again"</button>
     </header>
     <canvas
+      key={spring}
       role="img"
       aria-label="Five tracks, each winding outward from its first step. They're listed below."
       on.mount={
