@@ -2,7 +2,6 @@
 import json { Json }
 import random
 import ./ground { Ground, basket_size }
-import ./heredity { any_twist }
 import ./nesting { first_flock, is_offspring, next_flock }
 import ./spring { Spring, is_record_of, ties_go_to_the_nearest }
 
@@ -34,9 +33,8 @@ pub fn Game.hold_spring(edit self) {
   claim is_offspring(@ground, old @ground, @springs[old @springs.size])
   claim @ground.berries_left() == basket_size and @ground.surfaces == old @ground.surfaces
 
-  // The same ground always has the same spring, so a panic would come back at every try. The prover
-  // can't see that a draw from the twists' fixed weights always succeeds.
-  claim never panics except [any_twist]
+  // The same ground always has the same spring, so a panic would come back at every try.
+  claim never panics
 
   spring = Spring.held_on(@ground)
   var rng = random.stream(@seed, @year())

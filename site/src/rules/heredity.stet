@@ -13,12 +13,12 @@ const whim_chance = 0.09
 pub data Genes { dance: Dance, taste: Taste }
 
 // How a son's dance differs from his father's.
-pub table Twist | weight: F64 {
-  copied        | 3.0
-  repeated      | 5.0
-  spliced       | 2.0
-  slipped       | 1.5
-  shortened     | 1.0
+pub table Twist | weight: Size {
+  copied        | 6
+  repeated      | 10
+  spliced       | 4
+  slipped       | 3
+  shortened     | 2
 }
 
 pub Genes is Json
@@ -93,8 +93,9 @@ spec fn has_steps_dropped(steps: [Step], original: [Step]) -> Bool {
     and any at in 0..=steps.size { steps == original[..at] + original[at + lost..] }
 }
 
-pub fn any_twist(edit rng: Rng) -> Twist {
-  Twist.all[rng.weighted(Twist.all.map(kind => kind.weight)) else panic("no twist has a weight")]
+fn any_twist(edit rng: Rng) -> Twist {
+  lots = Twist.all.flat_map(twist => List.filled(twist.weight, twist))
+  lots[rng.below(lots.size)]
 }
 
 // Changes lean toward the start of a dance, since a tired male never shows off the end of his.
