@@ -102,3 +102,9 @@ test "a slab is refused if more was eaten than the basket holds" {
   expect forged(female_meals([3, 3, 3, 3, 1]) + [basalts_energy(74)]) is none
   expect forged(female_meals([3, 3, 3, 3]) + [basalts_energy(74)]) is not none
 }
+
+test "a save is refused if two males or two females of its flock share a name" {
+  (name, twin) = each(("Dash", "Ash"), ("Hob", "Gravel"), ("Hazel", "Alder"))
+  expect json.try_decode<Game>(json.encode(sample_game()).replace(name, "Stranger")) is not none
+  expect json.try_decode<Game>(json.encode(sample_game()).replace(name, twin)) is none
+}
