@@ -57,6 +57,15 @@ pub type Year = Int where 1 <= it <= 1 << 57
 pub fn male_name(year: Year, place: Place) -> Text { name_from(male_names, year, place) }
 pub fn female_name(year: Year, place: Place) -> Text { name_from(female_names, year, place) }
 
+pub proof fn names_differ(year: Year) {
+  claim every later: Place {
+    every earlier in 0..later {
+      male_name(year, earlier) != male_name(year, later)
+        and female_name(year, earlier) != female_name(year, later)
+    }
+  }
+}
+
 fn name_from(names: [Text], year: Year, place: Place) -> Text {
   names[((year - 1) * flock_size + place) % names.size]
 }

@@ -18,6 +18,8 @@ pub type Ground {
 }
   // The flock never eats more than the basket held.
   claim eaten(@males, @females) <= basket_size
+  // The lists, the slabs and a chick's parentage all tell the animals of a sex apart by name.
+  claim have_own_names(@males, @females)
 
 pub Ground is Json
 
@@ -25,8 +27,22 @@ fn eaten(males: [Male], females: [Female]) -> Int {
   males.sum(male => male.berries) + females.sum(female => female.berries)
 }
 
+fn have_own_names(males: Males, females: Females) -> Bool {
+  claim result == (males.all_distinct(it => it.name) and females.all_distinct(it => it.name))
+
+  for later in 0..flock_size {
+    for earlier in 0..later {
+      if males[earlier].name == males[later].name { return false }
+      if females[earlier].name == females[later].name { return false }
+    }
+  }
+
+  true
+}
+
 pub fn Ground.new(take males: Males, take females: Females, take surfaces: Surfaces) -> Ground {
   require eaten(males, females) <= basket_size
+  require have_own_names(males, females)
 
   Ground { males, females, surfaces }
 }

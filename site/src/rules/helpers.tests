@@ -53,7 +53,7 @@ pub fn sample_game() -> Game {
 pub fn spring_of(dances: [Text]) -> Spring {
   sample = sample_ground()
   var ground = Ground(
-    List.filled_by(8, place => male("Ash", dances[place % 5])),
+    List.filled_by(8, place => male(sample.males[place].name, dances[place % 5])),
     sample.females,
     sample.surfaces,
   )

@@ -119,13 +119,14 @@ pub fn next_flock(ground: Ground, spring: Spring, year: Year, edit rng: Rng) -> 
   sons = hatch_sons(edit nests, year, edit rng)
   daughters = hatch_daughters(edit nests, year, edit rng)
   prove are_sons_of(sons, laid) and are_daughters_of(daughters, laid)
+  proof animals.names_differ(year)
   Ground(sons, daughters, ground.surfaces)
 }
 
 fn hatch_sons(edit nests: [Nest], year: Year, edit rng: Rng) -> Males {
   require nests.size == flock_size
   claim are_sons_of(result, old nests) and is_permutation(nests, old nests)
-  claim every son in result { son.berries == 0 }
+  claim every place, son in result { son.berries == 0 and son.name == male_name(year, place) }
 
   rng.shuffle(edit nests)
   List.filled_by(flock_size, place => nests[place].son(male_name(year, place), edit rng))
@@ -134,7 +135,9 @@ fn hatch_sons(edit nests: [Nest], year: Year, edit rng: Rng) -> Males {
 fn hatch_daughters(edit nests: [Nest], year: Year, edit rng: Rng) -> Females {
   require nests.size == flock_size
   claim are_daughters_of(result, old nests)
-  claim every daughter in result { daughter.berries == 0 }
+  claim every place, daughter in result {
+    daughter.berries == 0 and daughter.name == female_name(year, place)
+  }
 
   rng.shuffle(edit nests)
   List.filled_by(flock_size, place => nests[place].daughter(female_name(year, place), edit rng))
