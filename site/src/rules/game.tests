@@ -108,3 +108,18 @@ test "a save is refused if two males or two females of its flock share a name" {
   expect json.try_decode<Game>(json.encode(sample_game()).replace(name, "Stranger")) is not none
   expect json.try_decode<Game>(json.encode(sample_game()).replace(name, twin)) is none
 }
+
+// The claims would hold if every game, or every year of one, had the same luck.
+test "each game has its own wild flock, and each year its own luck" {
+  expect Set.of(List.filled_by(20, seed => Game(u32(seed)).ground.males)).size == 20
+
+  var game = sample_game()
+  parents = game.ground
+  broods = List.filled_by(20, _ => {
+    game.ground = parents
+    game.hold_spring()
+    game.ground.males.map(son => son.genes)
+  })
+
+  expect Set.of(broods).size == 20
+}

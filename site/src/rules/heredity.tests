@@ -64,3 +64,11 @@ test "a chick gets either phrase from each parent, and now and then a new one" {
 
   expect 40 < tastes.count(taste => not mother.taste.phrases().has(taste.from_mother)) < 110
 }
+
+test "a splice may join the two dances at any step of either" {
+  father = Genes { dance: spell("sss"), taste: liking("ss", "ss") }
+  mother = Genes { dance: spell("hhhh"), taste: liking("ss", "ss") }
+  var rng = random.new(1)
+  sons = List.filled_by(2000, _ => inherit_dance(father, mother, edit rng))
+  expect Set.of(sons.filter(son => son.1 == :spliced)).size == 3 * 4
+}

@@ -59,3 +59,14 @@ fn couple(parents: Parents?) -> Text { parents.map(pair => "{pair.mother} {pair.
 fn father_in(ground: Ground, parents: Parents?) -> Male {
   ground.males.first_where(male => male.name == parents?.father) else panic("it has no father")
 }
+
+// The claims allow any order, even one that always gave the Mound to the best fed female's son.
+test "any mother's chick may turn up in any place" {
+  ground = sample_ground()
+  var rng = random.new(1)
+  flocks = List.filled_by(100, _ => next_flock(ground, Spring.held_on(ground), 2, edit rng))
+  for place in 0..8 {
+    expect Set.of(flocks.map(flock => flock.males[place].parents)).size == 8
+    expect Set.of(flocks.map(flock => flock.females[place].parents)).size == 8
+  }
+}
