@@ -11,6 +11,16 @@ It's a web page written in Stet, whose pages are experimental. It has been tried
     stet test           # runs the tests, which need Chromium
     stet release        # writes the site to site/dist
 
+## Questions for the owner
+
+- **Should the stack outlast about 2,000 springs?** That fills the 5 MB that Chromium allows, and
+  takes some 25 minutes of "Run 10 springs". Later slabs are played under a warning, and lost at a
+  reload. Keeping each slab as a record of its own would lift the limit, and needs a migration.
+- **Should a game that isn't being saved be offered as a file?** Closing the tab loses it without a
+  question. A tab whose save failed also stays unsaved for good if another tab saves first.
+- **Should the keyboard have shortcuts?** "Watch again" is a Tab away for each older slab, and only
+  the pointer lights up a female's phrases in the dances, though both are listed for anyone to read.
+
 ## How to play
 
 1. **Feed the flock** by clicking a dinosaur. There are 20 berries each spring. A berry lets a male
@@ -27,6 +37,9 @@ It's a web page written in Stet, whose pages are experimental. It has been tried
 The game is saved in the browser. If its storage is full, the page says so and plays on unsaved.
 If the save can't be read, it's left as it is, and a wild flock is played unsaved under a warning.
 The stack comes back if a later visit can read it, and "Save this flock instead" gives it up.
+
+Tabs share one game. One that has missed another's spring or fresh start drops its next move, and
+shows the new flock. "New flock" asks again if the game moved on while its question was open.
 
 ## The rules, and what's proved
 
@@ -62,34 +75,39 @@ These are proved for every flock. The claims are in site/src/rules, unless it sa
 - **"Feed the dancers" lets every dancer finish,** unless he's full or the basket is empty. It feeds
   nobody else, takes nothing back and gives no dancer more than he needs. None whom it feeds ends up
   more than a berry ahead of one who's still short.
+- **No two males of a flock share a name,** and nor do two females.
 - **Every game that this build saves reads back as the same game.** That's proved of its JSON text.
 - **Only two functions write the save** (site/src/app.stet). One makes the moves, and one replaces
-  an unreadable save. That one, and starting over, are only called after a yes in a dialog.
+  an unreadable save. That one, and starting over, are only called after a yes in a dialog. A chore
+  is given only the ground, so only holding a spring and starting over can reach the stack.
 - **Holding a spring and finding the admirers' spots can't panic** (the latter in site/src/scene).
-  That leaves out the random draw of how a dance changes, which is only tested.
 
 The proofs take some of Stet's library on trust, along with its experimental model of a page.
 
 These are checked whenever a save is read, and one that breaks any is refused.
 
-- The flock, its dances, its phrases and its meals are of the allowed sizes, and fit the basket.
+- The flock, its dances, its phrases and its meals are of the allowed sizes, and fit the basket. No
+  two of its males share a name, and nor do two of its females.
 - On each slab, a male had the energy of some meal, and his track is as much of his dance as that
   paid for. A female stood at her own lookout, and chose one of the best that she could see from it.
   The dancers and the females ate no more than one basket between them.
 
 Reading doesn't check how a slab's ties went, that one year's flock descends from the last, or that
-names differ.
+a slab's names differ. Early saves broke ties another way, and a slab doesn't keep the genes that
+were only carried. None of the three affects a later spring.
 
 These are only tested.
 
 - The figures that those rules use: each step's cost, a berry's energy and who can see which patch.
-- How often each change to a dance or a phrase turns up, and that no two in a flock share a name.
+- How often each change to a dance or a phrase turns up, that chicks get their places by lot, and
+  that each game and each year has its own luck.
 - That the dancers act out their tracks, and that the marks, slabs, lists and scores show them.
 - That every admirer finds room near her mate. No spring is known in which one doesn't.
 - That the picture of the matches shows each female's name, mate and nests, and that nothing of hers
   covers a head, a nest, a name or an energy bar.
 - That the browser keeps the save, that saves from earlier builds open, and that a move leaves an
   unreadable save alone.
+- That a move, or a yes to starting over, changes only the flock that was showing.
 - That the three whom a female watches are listed nearest first.
 - Naming the craze.
 - That each control does the right chore, and the pointer, the keys, two tabs and narrow screens.
