@@ -11,16 +11,6 @@ It's a web page written in Stet, whose pages are experimental. It has been tried
     stet test           # runs the tests, which need Chromium
     stet release        # writes the site to site/dist
 
-## Questions for the owner
-
-- **Should the stack outlast about 2,000 springs?** That fills the 5 MB that Chromium allows, and
-  takes some 25 minutes of "Run 10 springs". Later slabs are played under a warning, and lost at a
-  reload. Keeping each slab as a record of its own would lift the limit, and needs a migration.
-- **Should a game that isn't being saved be offered as a file?** Closing the tab loses it without a
-  question. A tab whose save failed also stays unsaved for good if another tab saves first.
-- **Should the keyboard have shortcuts?** "Watch again" is a Tab away for each older slab, and only
-  the pointer lights up a female's phrases in the dances, though both are listed for anyone to read.
-
 ## How to play
 
 1. **Feed the flock** by clicking a dinosaur. There are 20 berries each spring. A berry lets a male
@@ -40,6 +30,49 @@ The stack comes back if a later visit can read it, and "Save this flock instead"
 
 Tabs share one game. One that has missed another's spring or fresh start drops its next move, and
 shows the new flock. "New flock" asks again if the game moved on while its question was open.
+
+## Wanderers
+
+- **Who comes.** In every spring but the first, a male and a female wait at the edge of the ground,
+  from the valley of one of the crazes. Both carry the six steps that the field guide shows for it,
+  and their phrases are its steps 1 to 3 and 2 to 4. Neither shares a name with any of the flock.
+  The game's luck picks the valley, and no chore, call or reload changes this spring's pair.
+- **Calling.** A call from the field guide is free. One in spring N brings that valley's pair in
+  spring N+3, and is then over. One call stands at a time. Calling another valley starts the wait
+  again, and a call can be canceled.
+- **Welcoming.** Before the dancing, either or both can be welcomed for 4 berries each. A flock-born
+  animal of the same sex steps aside and gives back its meal, and the wanderer takes its place,
+  unfed. If the basket and that meal come to less than 4, nothing changes, and the page says why. A
+  welcomed wanderer follows every rule of the flock, and its chicks are flock-born.
+- **Sending back.** Until the dancing, a wanderer can go back to the edge. Its 4 berries and its meal
+  return to the basket, and whoever stepped aside returns, unfed, to wherever it now stands.
+- **The record.** A slab says who was welcomed, from which valley and instead of whom. The stack, the
+  slab and its replay mark them.
+- **"Run 10 springs"** keeps the welcomes and the call, and makes none. It stops early when a called
+  pair arrives, before their spring is held.
+- **Saves.** Calls and welcomes are saved like any other move, and "New flock" clears them. A save
+  is refused if one spring's welcomes and meals exceed the basket.
+
+These must always hold.
+
+- Berries eaten, berries paid for welcomes and berries left total 20, and none is negative.
+- Only the eight males and eight females in the flock when the dancing starts can dance, choose or
+  be parents. Whoever stepped aside or was left waiting passes nothing on.
+- If nobody is welcomed, a game has the flocks, tracks and matches that it had before wanderers came.
+
+## Limits
+
+The owner has accepted these.
+
+- The stack lasts about 2,000 springs, which fill the 5 MB that Chromium allows. Later slabs are
+  played under a warning, and lost at a reload.
+- A game isn't offered as a file. Closing a tab that isn't being saved loses its game without a
+  question, and a tab whose save failed stays unsaved if another tab saves first.
+- The keyboard has no shortcuts. "Watch again" is a Tab away for each older slab, and only the
+  pointer lights up a female's phrases in the dances.
+- The game is played unsaved while its save is unreadable.
+- Admirers line up at the front if they find no room.
+- Reading a save doesn't check a slab's ties, descent or names.
 
 ## The rules, and what's proved
 
