@@ -1,5 +1,5 @@
 import ./animals { Who }
-import ./helpers { sample_game }
+import ./helpers { checksum, sample_game }
 import ./patches { Patch, Place }
 import ./steps { Surface }
 
@@ -122,4 +122,24 @@ test "each game has its own wild flock, and each year its own luck" {
   })
 
   expect Set.of(broods).size == 20
+}
+
+// The checksum is from the last build that had no wanderers, so don't remake it.
+test "twenty games of thirty springs are saved just as they were before wanderers came" {
+  var saves = ""
+  for seed in 0..20 {
+    var game = Game(u32(seed)), rng = random.new(seed)
+    for _ in 0..30 {
+      game.ground.swap_males(rng.below(8), rng.below(8))
+      game.ground.move_male(rng.below(8), rng.below(8))
+      game.ground.resurface(Patch.all[rng.below(5)], Surface.all[rng.below(4)])
+      for _ in 0..rng.below(6) { game.ground.feed(:female(rng.below(8))) }
+      game.ground.feed_dancers()
+      game.hold_spring()
+    }
+
+    saves += json.encode(game)
+  }
+
+  expect checksum(saves) == "3509dab56c8492f2"
 }

@@ -1,3 +1,5 @@
+import codec
+import sha256
 import ./animals { Female, Male }
 import ./game { Game }
 import ./ground { Ground }
@@ -83,3 +85,5 @@ pub fn elms_tie() -> Game {
   game.ground = Ground(males, females, sample.surfaces)
   game
 }
+
+pub fn checksum(save: Str) -> Text { codec.hex(sha256.sha256(save)[..8]) }
