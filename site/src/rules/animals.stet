@@ -32,6 +32,8 @@ pub Female is Json
 // Picks out one animal of this year's flock.
 pub type Who = male(Place) | female(Place)
 
+pub type Sex = male | female
+
 pub fn Male.energy(self) -> Int { unfed_energy + energy_per_berry * @berries }
 
 const male_names: List<Text> = """
@@ -50,12 +52,19 @@ const female_names: List<Text> = """
   .list()
   .map(word => word.utf8_lossy())
 
+// No chick is given one of these. They're short, to leave room on a tag for a wanderer's mark.
+pub table wanderer_names(sex: Sex) -> List<Text> {
+  :male   => ["Drift", "Rove", "Trek", "Scout", "Stray", "Gust", "Jaunt"]
+  :female => ["Wren", "Tern", "Gale", "Skye", "Vela", "Isla", "Lyra", "Echo", "Swift"]
+}
+
 // The first spring is in year 1. The limit is beyond the size of any stack.
 pub type Year = Int where 1 <= it <= 1 << 57
 
 // Names are given out in turn, so no two animals in a flock share one.
 pub fn male_name(year: Year, place: Place) -> Text { name_from(male_names, year, place) }
 pub fn female_name(year: Year, place: Place) -> Text { name_from(female_names, year, place) }
+pub fn wanderer_name(year: Year, sex: Sex) -> Text { name_from(wanderer_names(sex), year, 0) }
 
 pub proof fn names_differ(year: Year) {
   claim every later: Place {
@@ -70,4 +79,7 @@ fn name_from(names: [Text], year: Year, place: Place) -> Text {
   names[((year - 1) * flock_size + place) % names.size]
 }
 
-expect Set.of(male_names + female_names).size == male_names.size + female_names.size
+test "no name is listed twice" {
+  names = male_names + female_names + Sex.all.flat_map(wanderer_names)
+  expect Set.of(names).size == names.size
+}

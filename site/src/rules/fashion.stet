@@ -1,6 +1,6 @@
 // Reads the fashion from a spring's tracks.
 import ./spring { Spring }
-import ./steps { Step }
+import ./steps { Dance, Step }
 
 // A figure is the fashion once it fills this share of the ground.
 pub const craze_percent = 40
@@ -40,6 +40,12 @@ pub fn Craze.figure(self) -> List<Step> {
     :waltz => [:scrape, :bow, :hop]
     :meteor => [:hop, :bow, :scrape]
   }
+}
+
+// The six steps that the field guide shows.
+pub fn Craze.dance(self) -> Dance {
+  figure = @figure()
+  figure.repeat(6 / figure.size)
 }
 
 pub data Fashion { craze: Craze, percent: Int }

@@ -1,11 +1,20 @@
-// All that's saved: this year's ground, and the stack of springs under it.
+// All that's saved: this year's ground, the stack of springs under it, and who has been called.
 import json { Json }
 import random
+import ./fashion { Craze }
 import ./ground { Ground, basket_size }
 import ./nesting { first_flock, is_offspring, next_flock }
 import ./spring { Spring, is_record_of, ties_go_to_the_nearest }
+import ./wanderers { Pair, journey }
 
-pub type Game { pub readonly seed: u32, pub ground: Ground, pub readonly springs: List<Spring> }
+pub type Game {
+  pub readonly seed: u32,
+  pub ground: Ground,
+  pub readonly springs: List<Spring>,
+  pub readonly call: Pair? = none,      // The pair who are on their way.
+  pub readonly arrival: Craze? = none,  // The valley of this spring's pair, if they were called.
+}
+  claim if @call is some(coming) { 1 <= coming.year - (@springs.size + 1) <= journey }
 
 pub Game is Json
 
@@ -21,6 +30,40 @@ pub fn Game.new(seed: u32) -> Game {
 
 pub fn Game.year(self) -> Int { @springs.size + 1 }
 
+// This spring's wanderers, whether or not they've been welcomed.
+pub fn Game.pair(self) -> Pair? {
+  claim (result is none) == (@year() == 1)
+  claim if result is some(pair) {
+    pair.year == @year() and (@arrival is none or @arrival == pair.valley)
+  }
+
+  if @year() == 1 { return none }
+
+  // The chicks' luck comes from the positive streams, so this takes none of theirs.
+  var rng = random.stream(@seed, -@year())
+  Pair { valley: @arrival else Craze.all[rng.below(Craze.all.size)], year: @year() }
+}
+
+pub proof fn no_chore_or_call_changes_the_pair(one: Game, other: Game) {
+  require one.seed == other.seed and one.year() == other.year() and one.arrival == other.arrival
+  claim one.pair() == other.pair()
+}
+
+// With no valley, this cancels the call.
+pub fn Game.call_valley(edit self, valley: Craze?) {
+  claim @call?.valley == valley
+  claim if @call is some(coming) {
+    if valley == (old @call)?.valley { @call == old @call } else { coming.year == @year() + 3 }
+  }
+
+  claim @seed == old @seed and @arrival == old @arrival
+  claim identical(@ground, old @ground) and identical(@springs, old @springs)
+
+  if valley == @call?.valley { return }
+  year = @year() + journey
+  @call = valley.map(it => Pair { valley: it, year })
+}
+
 pub fn Game.hold_spring(edit self) {
   // The stack gains a true record of this spring, and no earlier year is lost or changed.
   claim @springs.size == old @springs.size + 1
@@ -33,11 +76,19 @@ pub fn Game.hold_spring(edit self) {
   claim is_offspring(@ground, old @ground, @springs[old @springs.size])
   claim @ground.berries_left() == basket_size and @ground.surfaces == old @ground.surfaces
 
+  // A call stands until its pair's spring, and is then over.
+  claim if old @call is some(coming) and coming.year == @year() {
+    @pair() == coming and @arrival == coming.valley and @call is none
+  } else {
+    @call == old @call and @arrival is none
+  }
+
   // The same ground always has the same spring, so a panic would come back at every try.
   claim never panics
 
   spring = Spring.held_on(@ground)
   var rng = random.stream(@seed, @year())
   @ground = next_flock(@ground, spring, @year() + 1, edit rng)
+  @arrival = if @call?.year == @year() + 1 { @call.take()?.valley } else { none }
   @springs.push(spring)
 }

@@ -36,10 +36,9 @@ pub view FieldGuide() {
     </hgroup>
     <ul class="crazes">
       for craze in Craze.all key craze {
-        figure = craze.figure()
         <li class.seen={history.discovered.has(craze)}>
           <h3>{craze.label}</h3>
-          <Beads steps={figure.repeat(6 / figure.size)}/>
+          <Beads steps={craze.dance()}/>
           <small>
             if history.discovered.get(craze) is some(year) {
               "First seen in spring {year}"

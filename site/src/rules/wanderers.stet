@@ -1,0 +1,25 @@
+// The pair who wait at the edge of the ground. Each craze has a valley that they may come from.
+import json { Json }
+import ./animals { Sex, Year, wanderer_name }
+import ./fashion { Craze }
+import ./heredity { Genes }
+import ./taste { Taste }
+
+// How many springs a called pair take to come.
+pub const journey = 3
+
+pub data Pair { valley: Craze, year: Year }
+pub Pair is Json
+
+pub fn Pair.name(self, sex: Sex) -> Text { wanderer_name(@year, sex) }
+
+pub fn Pair.genes(self) -> Genes {
+  claim result.dance.size == 6
+    and every at, step in result.dance { step == @valley.figure()[at % @valley.figure().size] }
+
+  claim result.taste.from_mother == [result.dance[0], result.dance[1], result.dance[2]]
+  claim result.taste.from_father == [result.dance[1], result.dance[2], result.dance[3]]
+
+  dance = @valley.dance()
+  Genes { dance, taste: Taste { from_mother: dance[0..3], from_father: dance[1..4] } }
+}
