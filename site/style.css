@@ -5,6 +5,7 @@
 :root {
   --font-heading: "Iowan Old Style", "Palatino Linotype", Palatino, Georgia, serif;
   --paper: light-dark(#fffaf0, #27221d);
+  --wanderer: light-dark(#1d5fd0, #8fb8ff);
 }
 
 body { background: light-dark(#f3ead8, #191613); }
@@ -18,6 +19,7 @@ main {
 
 h1, h2, h3, p { margin: 0; }
 small { color: var(--muted-foreground); font-size: 12px; line-height: 1.35; }
+.wanderer { color: var(--wanderer); font-weight: 600; }
 
 .masthead {
   display: flex;
@@ -52,7 +54,7 @@ hgroup p { color: var(--muted-foreground); }
   gap: 16px;
 }
 
-.field, .notebook {
+.field, .visitors, .notebook {
   overflow: hidden;
   border-radius: 14px;
   background: var(--paper);

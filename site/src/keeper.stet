@@ -2,6 +2,7 @@
 import json
 import storage
 import ./rules/animals { Who }
+import ./rules/fashion { Craze }
 import ./rules/game { Game }
 import ./rules/ground { Ground }
 import ./rules/patches { Patch, Place, patch_count }
@@ -21,6 +22,9 @@ pub live ground = @saved.value.ground
 pub live springs = @saved.value.springs
 pub live seed = @saved.value.seed
 pub live year = @saved.value.year()
+pub live pair = @saved.value.pair()
+pub live call = @saved.value.call
+pub live arrival = @saved.value.arrival
 pub live flock_id = FlockId { seed: @seed, year: @year }
 pub live save_is_unreadable = @saved.is_unreadable
 pub live save_has_failed = @saved.has_failed
@@ -62,6 +66,10 @@ pub fn feed_dancers() { tend(it => it.feed_dancers()) }
 pub fn move_male(from: Place, to: Place) { tend(it => it.move_male(from, to)) }
 pub fn swap_males(one: Place, other: Place) { tend(it => it.swap_males(one, other)) }
 pub fn resurface(patch: Patch, surface: Surface) { tend(it => it.resurface(patch, surface)) }
+
+pub fn call_valley(valley: Craze?, is_last_springs: Bool) {
+  change(game => game.call_valley(valley, is_last_springs: is_last_springs))
+}
 
 pub fn hold_spring(feeds_dancers: Bool) -> Show? {
   change(game => {

@@ -13,6 +13,9 @@ pub live act: Act? = @playing?.act_at(@beat)
 pub live steps_shown = steps_done(@beat)
 pub live is_in_suspense = @act == :dancing and not @is_replay
 
+// Until the eggs hatch, the save is a year ahead of the spring that the keeper is in.
+pub live is_before_hatching = not @is_replay and @playing?.year == keeper.year - 1
+
 // The spring is settled and saved before it's played, so leaving halfway through loses nothing.
 pub fn begin_spring(feeds_dancers: Bool = false) {
   @playing = keeper.hold_spring(feeds_dancers)
@@ -33,11 +36,13 @@ pub fn skip_to_end() {
 
 pub fn close() { @playing = none }
 
-// Runs through several springs, and stays on the matches of the last.
+// Runs through several springs, and stays on the matches of the last. It leaves a called pair's
+// spring to the keeper, unless it was started there.
 pub action hurry() {
   skip if running
 
-  for _ in 0..years_to_hurry {
+  for turn in 0..years_to_hurry {
+    if turn > 0 and keeper.arrival is not none { return }
     begin_spring(feeds_dancers: true)
     if @playing is none { return }
     skip_to_end()

@@ -49,18 +49,20 @@ pub proof fn no_chore_or_call_changes_the_pair(one: Game, other: Game) {
   claim one.pair() == other.pair()
 }
 
-// With no valley, this cancels the call.
-pub fn Game.call_valley(edit self, valley: Craze?) {
+// With no valley, this cancels the call. A spring is held before it's shown, so a call may belong
+// to the last one.
+pub fn Game.call_valley(edit self, valley: Craze?, is_last_springs: Bool = false) {
+  spec made_in = if is_last_springs { (old @year()) - 1 } else { old @year() }
   claim @call?.valley == valley
   claim if @call is some(coming) {
-    if valley == (old @call)?.valley { @call == old @call } else { coming.year == @year() + 3 }
+    if valley == (old @call)?.valley { @call == old @call } else { coming.year == made_in + 3 }
   }
 
   claim @seed == old @seed and @arrival == old @arrival
   claim identical(@ground, old @ground) and identical(@springs, old @springs)
 
   if valley == @call?.valley { return }
-  year = @year() + journey
+  year = @year() + journey - (if is_last_springs { 1 } else { 0 })
   @call = valley.map(it => Pair { valley: it, year })
 }
 

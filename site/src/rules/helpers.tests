@@ -51,6 +51,15 @@ pub fn sample_game() -> Game {
   game
 }
 
+// This ground in spring 4, with the Pogo's pair, Scout and Lyra, waiting at its edge.
+pub fn visited(ground: Ground) -> Game {
+  var game = Game(1)
+  game.call_valley(:pogo)
+  for _ in 0..3 { game.hold_spring() }
+  game.ground = ground
+  game
+}
+
 // A spring in which five well-fed males attempt these dances.
 pub fn spring_of(dances: [Text]) -> Spring {
   sample = sample_ground()

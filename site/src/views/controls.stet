@@ -4,7 +4,7 @@ import ../keeper
 import ../rules/patches { Patch }
 import ../scene/show { Act }
 import ../theater
-import ./words { favorite_line }
+import ./words { favorite_line, valley_name }
 
 pub view Controls() {
   <div class="controls">
@@ -68,6 +68,11 @@ view Status() {
       } else {
         <small>
           "The ground is saved as " <a href="#stack">"slab {playing.year} of your stack"</a> "."
+        </small>
+      }
+      if not theater.is_replay and keeper.arrival is some(valley) {
+        <small class="wanderer">
+          "The pair from {valley_name(valley)} has come for spring {keeper.year}."
         </small>
       }
     }

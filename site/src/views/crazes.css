@@ -22,6 +22,7 @@ li {
 
 h3 { font: 700 15px / 1.2 var(--font-heading); }
 .seen { border: 2px solid #d9a326; background: var(--paper); }
+.called { background: var(--wanderer); color: var(--paper); }
 
 @media (width < 1180px) {
   .crazes { grid-template-columns: repeat(auto-fill, minmax(150px, 1fr)); }

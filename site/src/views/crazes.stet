@@ -2,8 +2,10 @@
 import ../history
 import ../keeper
 import ../rules/fashion { Craze, craze_percent, excess }
+import ../rules/wanderers { journey }
 import ../theater
 import ./beads { Beads }
+import ./words { coming_line, valley_name }
 
 pub view YearPlaque() {
   live year = theater.playing?.year else keeper.year
@@ -26,12 +28,19 @@ pub view YearPlaque() {
 }
 
 pub view FieldGuide() {
-  <section class="chapter">
+  <section id="guide" class="chapter">
     <hgroup>
       <h2>"Field guide: {history.discovered.size} of {Craze.all.size} crazes seen"</h2>
       <p>
         "A loop becomes the craze when it’s the commonest, and fills {craze_percent}% of a slab. "
         "To start one, feed the females who’d like it, and give the Mound to a male who nearly has it."
+      </p>
+      <p role="status" class.wanderer={keeper.call is not none}>
+        if keeper.call is some(coming) {
+          "{coming_line(coming)} Calling another starts the wait again."
+        } else {
+          "Or call its valley, for free, and two wanderers will bring it in {journey} springs."
+        }
       </p>
     </hgroup>
     <ul class="crazes">
@@ -46,8 +55,27 @@ pub view FieldGuide() {
               "Not seen yet"
             }
           </small>
+          <CallButton valley={craze}/>
         </li>
       }
     </ul>
   </section>
+}
+
+view CallButton(valley: Craze) {
+  live is_called = keeper.call?.valley == valley
+
+  fn toggle() {
+    keeper.call_valley(if @is_called { none } else { valley }, theater.is_before_hatching)
+  }
+
+  // The second half of a double click would undo the first.
+  <button
+    class="small"
+    class.called={@is_called}
+    aria-label="{if @is_called { "Cancel the call to" } else { "Call" }} {valley_name(valley)}"
+    on.click={if event.click_count != 2 { toggle() }}
+  >
+    if @is_called { "Cancel the call" } else { "Call" }
+  </button>
 }

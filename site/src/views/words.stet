@@ -1,8 +1,10 @@
 // Phrases that several views use.
 import ../rules/dancing { Performance }
+import ../rules/fashion { Craze }
 import ../rules/patches { Patch, flock_size }
 import ../rules/spring { Spring }
 import ../rules/steps { Surface, cost }
+import ../rules/wanderers { Pair }
 
 pub fn costs_line(surface: Surface) -> Text {
   (scrape, bow, hop) = (cost(surface, :scrape), cost(surface, :bow), cost(surface, :hop))
@@ -29,6 +31,12 @@ pub fn favorite_line(spring: Spring) -> Text {
     .map(patch => spring.dancer_on(patch).name)
   if most == flock_size { return "Every female chose {listed(names)}!" }
   "{listed(names)} {if names.size > 1 { "each won" } else { "won" }} {most} of the {flock_size} females."
+}
+
+pub fn valley_name(valley: Craze) -> Text { "{valley.label.replace("The ", "the ")}’s valley" }
+
+pub fn coming_line(pair: Pair) -> Text {
+  "A pair from {valley_name(pair.valley)} will come in spring {pair.year}."
 }
 
 pub fn listed(names: [Text]) -> Text {
