@@ -1,5 +1,6 @@
 // The members of the flock.
 import json { Json }
+import ./fashion { Craze }
 import ./heredity { Genes, Twist }
 import ./patches { Place, flock_size }
 
@@ -15,16 +16,18 @@ pub type FemaleMeal = Int where 0 <= it <= female_appetite
 
 pub data Parents { mother: Text, father: Text }
 
-// The first flock wandered in from the wild, so its parents aren't known.
+// The parents of the first flock aren't known, and nor are a wanderer's. Only a wanderer has a
+// valley, and every other animal counts as flock-born.
 pub data Male {
   name: Text,
   genes: Genes,
   parents: Parents? = none,
   twist: Twist = :copied,
   berries: MaleMeal = 0,
+  valley: Craze? = none,
 }
 
-pub data Female { name: Text, genes: Genes, parents: Parents? = none, berries: FemaleMeal = 0 }
+pub data Female { name: Text, genes: Genes, parents: Parents? = none, berries: FemaleMeal = 0, valley: Craze? = none }
 
 pub Male is Json
 pub Female is Json
@@ -33,6 +36,12 @@ pub Female is Json
 pub type Who = male(Place) | female(Place)
 
 pub type Sex = male | female
+
+pub fn Who.new(sex: Sex, place: Place) -> Who {
+  if sex == :male { :male(place) } else { :female(place) }
+}
+
+pub fn Who.sex(self) -> Sex { if self is :male(_) { :male } else { :female } }
 
 pub fn Male.energy(self) -> Int { unfed_energy + energy_per_berry * @berries }
 
@@ -73,6 +82,9 @@ pub proof fn names_differ(year: Year) {
         and female_name(year, earlier) != female_name(year, later)
     }
   }
+
+  claim every place: Place { not wanderer_names(:male).has(male_name(year, place)) }
+  claim every place: Place { not wanderer_names(:female).has(female_name(year, place)) }
 }
 
 fn name_from(names: [Text], year: Year, place: Place) -> Text {

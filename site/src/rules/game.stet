@@ -1,6 +1,7 @@
 // All that's saved: this year's ground, the stack of springs under it, and who has been called.
 import json { Json }
 import random
+import ./animals { Sex }
 import ./fashion { Craze }
 import ./ground { Ground, basket_size }
 import ./nesting { first_flock, is_offspring, next_flock }
@@ -77,6 +78,9 @@ pub fn Game.hold_spring(edit self) {
   // surfaces that were left.
   claim is_offspring(@ground, old @ground, @springs[old @springs.size])
   claim @ground.berries_left() == basket_size and @ground.surfaces == old @ground.surfaces
+
+  // Every chick is flock-born, even a wanderer's.
+  claim every sex: Sex { not @ground.has_welcomed(sex) }
 
   // A call stands until its pair's spring, and is then over.
   claim if old @call is some(coming) and coming.year == @year() {

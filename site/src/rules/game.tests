@@ -1,4 +1,4 @@
-import ./animals { Who }
+import ./animals { Sex, Who }
 import ./helpers { checksum, sample_game }
 import ./patches { Patch, Place }
 import ./steps { Surface }
@@ -10,6 +10,9 @@ type Chore =
   | swap(Place, Place)
   | move(Place, Place)
   | resurface(Patch, Surface)
+  | welcome(Who)
+  | send_back(Sex)
+  | call(Craze?)
   | hold_spring
 
 test "whatever the keeper does, the flock stays whole and the save reads back" (
@@ -25,6 +28,9 @@ test "whatever the keeper does, the flock stays whole and the save reads back" (
       :swap(one, other) => game.ground.swap_males(one, other)
       :move(from, to) => game.ground.move_male(from, to)
       :resurface(patch, surface) => game.ground.resurface(patch, surface)
+      :welcome(who) => if game.pair() is some(pair) { _ = game.ground.welcome(pair, who) }
+      :send_back(sex) => game.ground.send_back(sex)
+      :call(valley) => game.call_valley(valley)
       :hold_spring => game.hold_spring()
     }
   }
@@ -129,7 +135,14 @@ test "twenty games of thirty springs are saved just as they were before wanderer
   var saves = ""
   for seed in 0..20 {
     var game = Game(u32(seed)), rng = random.new(seed)
-    for _ in 0..30 {
+    for year in 1..=30 {
+      // Neither a call nor a welcome that's taken back may leave a trace.
+      if year % 8 == 0 { game.call_valley(Craze.all[seed % 14]) }
+      if game.pair() is some(pair) {
+        for sex in Sex.all { expect game.ground.welcome(pair, Who(sex, year % 8)) is none }
+        for sex in Sex.all { game.ground.send_back(sex) }
+      }
+
       game.ground.swap_males(rng.below(8), rng.below(8))
       game.ground.move_male(rng.below(8), rng.below(8))
       game.ground.resurface(Patch.all[rng.below(5)], Surface.all[rng.below(4)])

@@ -1,9 +1,12 @@
 // The ground before the dancing starts, and all that its keeper may do to it.
 import json { Json }
-import ./animals { Female, Male, Who, energy_per_berry, female_appetite, male_appetite }
+import ./animals {
+  Female, Male, Sex, Who, energy_per_berry, female_appetite, male_appetite, wanderer_names,
+}
 import ./dancing { Performance, perform }
 import ./patches { Patch, Place, flock_size, patch_count }
 import ./steps { Surface, effort }
+import ./wanderers { Pair, welcome_price }
 
 pub const basket_size = 20
 
@@ -15,16 +18,45 @@ pub type Ground {
   pub readonly males: Males,
   pub readonly females: Females,
   pub readonly surfaces: Surfaces,
+  // These two have stepped aside for wanderers, and are kept only so that they can return.
+  pub readonly male_aside: Male? = none,
+  pub readonly female_aside: Female? = none,
 }
-  // The flock never eats more than the basket held.
-  claim eaten(@males, @females) <= basket_size
+  // The meals and the welcomes never come to more than the basket held.
+  claim eaten(@males, @females) + paid(@males, @females) <= basket_size
   // The lists, the slabs and a chick's parentage all tell the animals of a sex apart by name.
   claim have_own_names(@males, @females)
+  claim every male in @males {
+    male.valley is not none or not wanderer_names(:male).has(male.name)
+  }
+  claim every female in @females {
+    female.valley is not none or not wanderer_names(:female).has(female.name)
+  }
+  // Somebody has stepped aside for each wanderer, and is unfed, flock-born and out of the flock.
+  claim @males.count(it => it.valley is not none) == if @male_aside is none { 0 } else { 1 }
+  claim @females.count(it => it.valley is not none) == if @female_aside is none { 0 } else { 1 }
+  claim if @male_aside is some(aside) {
+    aside.berries == 0
+      and aside.valley is none
+      and not wanderer_names(:male).has(aside.name)
+      and every male in @males { male.name != aside.name }
+  }
+  claim if @female_aside is some(aside) {
+    aside.berries == 0
+      and aside.valley is none
+      and not wanderer_names(:female).has(aside.name)
+      and every female in @females { female.name != aside.name }
+  }
 
 pub Ground is Json
 
 fn eaten(males: [Male], females: [Female]) -> Int {
   males.sum(male => male.berries) + females.sum(female => female.berries)
+}
+
+fn paid(males: [Male], females: [Female]) -> Int {
+  welcome_price
+    * (males.count(it => it.valley is not none) + females.count(it => it.valley is not none))
 }
 
 fn have_own_names(males: Males, females: Females) -> Bool {
@@ -43,11 +75,23 @@ fn have_own_names(males: Males, females: Females) -> Bool {
 pub fn Ground.new(take males: Males, take females: Females, take surfaces: Surfaces) -> Ground {
   require eaten(males, females) <= basket_size
   require have_own_names(males, females)
+  require males.all(it => it.valley is none and not wanderer_names(:male).has(it.name))
+  require females.all(it => it.valley is none and not wanderer_names(:female).has(it.name))
 
   Ground { males, females, surfaces }
 }
 
-pub fn Ground.berries_left(self) -> Int { basket_size - eaten(@males, @females) }
+pub fn Ground.berries_left(self) -> Int {
+  basket_size - eaten(@males, @females) - paid(@males, @females)
+}
+
+pub proof fn every_berry_is_counted(ground: Ground) {
+  spec meals = ground.males.sum(it => it.berries) + ground.females.sum(it => it.berries)
+  spec for_him = if ground.has_welcomed(:male) { 4 } else { 0 }
+  spec for_her = if ground.has_welcomed(:female) { 4 } else { 0 }
+  claim meals + for_him + for_her + ground.berries_left() == 20
+  claim meals >= 0 and ground.berries_left() >= 0
+}
 
 pub fn Ground.berries_of(self, who: Who) -> Int {
   match who {
@@ -59,7 +103,7 @@ pub fn Ground.berries_of(self, who: Who) -> Int {
 pub fn Ground.can_feed(self, who: Who) -> Bool {
   // Only an empty basket or a full stomach stands in the way.
   claim result
-    == (eaten(@males, @females) < basket_size and match who {
+    == (eaten(@males, @females) + paid(@males, @females) < basket_size and match who {
       :male(place) => @males[place].berries < male_appetite
       :female(place) => @females[place].berries < female_appetite
     })
@@ -91,9 +135,13 @@ pub fn Ground.take_back(edit self, who: Who) {
   }
 }
 
+spec fn have_same_aside(earlier: Ground, later: Ground) -> Bool {
+  later.male_aside == earlier.male_aside and later.female_aside == earlier.female_aside
+}
+
 // The same animals stand in the same places, on the same surfaces.
 spec fn differs_only_in_berries(earlier: Ground, later: Ground) -> Bool {
-  later.surfaces == earlier.surfaces and every place: Place {
+  later.surfaces == earlier.surfaces and have_same_aside(earlier, later) and every place: Place {
     Male { ..later.males[place], berries: 0 } == Male { ..earlier.males[place], berries: 0 }
       and Female { ..later.females[place], berries: 0 }
         == Female { ..earlier.females[place], berries: 0 }
@@ -179,7 +227,7 @@ pub fn Ground.resurface(edit self, patch: Patch, surface: Surface) {
     @surfaces[Int(other)] == if other == patch { surface } else { old @surfaces[Int(other)] }
   }
 
-  claim @males == old @males and @females == old @females
+  claim @males == old @males and @females == old @females and have_same_aside(old self, self)
 
   @surfaces[Int(patch)] = surface
 }
@@ -191,7 +239,7 @@ pub fn Ground.swap_males(edit self, one: Place, other: Place) {
     place == one or place == other or @males[place] == old @males[place]
   }
 
-  claim @females == old @females and @surfaces == old @surfaces
+  claim @females == old @females and @surfaces == old @surfaces and have_same_aside(old self, self)
 
   @males.swap(one, other)
 }
@@ -201,10 +249,99 @@ pub fn Ground.move_male(edit self, from: Place, to: Place) {
   claim is_permutation(@males, old @males)
   claim @males[to] == old @males[from]
   claim @males[..to] + @males[to + 1..] == old @males[..from] + old @males[from + 1..]
-  claim @females == old @females and @surfaces == old @surfaces
+  claim @females == old @females and @surfaces == old @surfaces and have_same_aside(old self, self)
 
   var others: List<Male> = @males
   male = others.remove(from)
   others.insert(to, male)
   @males = others
+}
+
+pub fn Ground.has_welcomed(self, sex: Sex) -> Bool {
+  if sex == :male { @male_aside is not none } else { @female_aside is not none }
+}
+
+pub type Refusal = already_welcomed | too_few_berries
+
+// The wanderer of this animal's sex takes its place.
+pub fn Ground.welcome(edit self, pair: Pair, who: Who) -> Refusal? {
+  spec purse = old @berries_left() + old @berries_of(who)
+  claim (result == :already_welcomed) == old @has_welcomed(who.sex())
+  claim (result is none) == (purse >= 4 and not old @has_welcomed(who.sex()))
+  claim if result is none {
+    @berries_left() == purse - 4 and @berries_of(who) == 0 and is_welcome(old self, self, pair, who)
+  } else {
+    identical(self, old self)
+  }
+
+  if @has_welcomed(who.sex()) { return Refusal.already_welcomed }
+  if @berries_left() + @berries_of(who) < welcome_price { return Refusal.too_few_berries }
+  match who {
+    :male(place) => {
+      @male_aside = Male { ..@males[place], berries: 0 }
+      @males[place] = pair.male()
+    }
+    :female(place) => {
+      @female_aside = Female { ..@females[place], berries: 0 }
+      @females[place] = pair.female()
+    }
+  }
+
+  none
+}
+
+// That animal has stepped aside, the wanderer is in its place, and nothing else has changed.
+spec fn is_welcome(earlier: Ground, later: Ground, pair: Pair, who: Who) -> Bool {
+  differs_only_at(earlier, later, who) and match who {
+    :male(place) => later.male_aside == Male { ..earlier.males[place], berries: 0 }
+      and later.males[place]
+        == Male { name: pair.name(:male), genes: pair.genes(), valley: pair.valley }
+    :female(place) => later.female_aside == Female { ..earlier.females[place], berries: 0 }
+      and later.females[place]
+        == Female { name: pair.name(:female), genes: pair.genes(), valley: pair.valley }
+  }
+}
+
+spec fn differs_only_at(earlier: Ground, later: Ground, who: Who) -> Bool {
+  later.surfaces == earlier.surfaces
+    and (who is :male(_) or later.male_aside == earlier.male_aside)
+    and (who is :female(_) or later.female_aside == earlier.female_aside)
+    and every place: Place {
+      (who == :male(place) or later.males[place] == earlier.males[place])
+        and (who == :female(place) or later.females[place] == earlier.females[place])
+    }
+}
+
+// Where the wanderer of this sex stands, if it has been welcomed.
+pub fn Ground.wanderers_place(self, sex: Sex) -> Place? {
+  claim (result is not none) == @has_welcomed(sex)
+  claim if result is some(place) {
+    (if sex == :male { @males[place].valley } else { @females[place].valley }) is not none
+  }
+
+  match sex {
+    :male => try @males.find_where(it => it.valley is not none)
+    :female => try @females.find_where(it => it.valley is not none)
+  }
+}
+
+pub fn Ground.send_back(edit self, sex: Sex) {
+  claim not @has_welcomed(sex)
+  claim if old @wanderers_place(sex) is some(place) {
+    @berries_left() == old @berries_left() + 4 + (old self).berries_of(Who(sex, place))
+      and differs_only_at(old self, self, Who(sex, place))
+      and if sex == :male {
+        old @male_aside == @males[place]
+      } else {
+        old @female_aside == @females[place]
+      }
+  } else {
+    identical(self, old self)
+  }
+
+  place = @wanderers_place(sex) else return
+  match sex {
+    :male => @males[place] = @male_aside.take() else panic("nobody stepped aside for him")
+    :female => @females[place] = @female_aside.take() else panic("nobody stepped aside for her")
+  }
 }

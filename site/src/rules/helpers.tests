@@ -1,12 +1,13 @@
 import codec
 import sha256
-import ./animals { Female, Male }
+import ./animals { Female, Male, Who }
 import ./game { Game }
 import ./ground { Ground }
 import ./heredity { Genes }
 import ./spring { Spring }
 import ./steps { Step, Surface }
 import ./taste { Taste }
+import ./wanderers { Pair }
 
 // Reads steps from their first letters, so that "sbh" is a scrape, a bow and a hop.
 pub fn spell(letters: Str) -> List<Step> {
@@ -96,3 +97,24 @@ pub fn elms_tie() -> Game {
 }
 
 pub fn checksum(save: Str) -> Text { codec.hex(sha256.sha256(save)[..8]) }
+
+pub const pogo_pair = Pair { valley: :pogo, year: 4 }
+
+pub fn fed(take ground: Ground, meals: [(Who, Int)]) -> Ground {
+  for (who, berries) in meals {
+    for _ in 0..berries { ground.feed(who) }
+  }
+
+  ground
+}
+
+// The Pogo's wanderers have taken these places.
+pub fn welcomed(take ground: Ground, places: [Who]) -> Ground {
+  for who in places { expect ground.welcome(pogo_pair, who) is none }
+  ground
+}
+
+// One berry is left. Ash has eaten 3 on the Mound, and Basalt 2 on West Ring.
+pub fn nearly_eaten_ground() -> Ground {
+  fed(sample_ground(), [(:male(0), 3), (:male(1), 2), (:male(6), 8), (:male(7), 6)])
+}

@@ -1,6 +1,6 @@
 // Turns one spring's matches into the next spring's flock.
 import random { Rng }
-import ./animals { Female, Male, Parents, Year, female_name, male_name }
+import ./animals { Female, Male, Parents, Sex, Year, female_name, male_name }
 import ./choosing { score }
 import ./ground { Females, Ground, Males, basket_size }
 import ./heredity {
@@ -109,6 +109,7 @@ pub fn nests_of(place: Place, spring: Spring) -> Int {
 pub fn next_flock(ground: Ground, spring: Spring, year: Year, edit rng: Rng) -> Ground {
   claim is_offspring(result, ground, spring)
   claim result.berries_left() == basket_size and result.surfaces == ground.surfaces
+  claim every sex: Sex { not result.has_welcomed(sex) }
 
   var nests = mothers(spring).map(place => Nest {
     mother: ground.females[place],
@@ -127,6 +128,7 @@ fn hatch_sons(edit nests: [Nest], year: Year, edit rng: Rng) -> Males {
   require nests.size == flock_size
   claim are_sons_of(result, old nests) and is_permutation(nests, old nests)
   claim every place, son in result { son.berries == 0 and son.name == male_name(year, place) }
+  claim every son in result { son.valley is none }
 
   rng.shuffle(edit nests)
   List.filled_by(flock_size, place => nests[place].son(male_name(year, place), edit rng))
@@ -135,6 +137,7 @@ fn hatch_sons(edit nests: [Nest], year: Year, edit rng: Rng) -> Males {
 fn hatch_daughters(edit nests: [Nest], year: Year, edit rng: Rng) -> Females {
   require nests.size == flock_size
   claim are_daughters_of(result, old nests)
+  claim every daughter in result { daughter.valley is none }
   claim every place, daughter in result {
     daughter.berries == 0 and daughter.name == female_name(year, place)
   }

@@ -1,12 +1,15 @@
 // The pair who wait at the edge of the ground. Each craze has a valley that they may come from.
 import json { Json }
-import ./animals { Sex, Year, wanderer_name }
+import ./animals { Female, Male, Sex, Year, wanderer_name }
 import ./fashion { Craze }
 import ./heredity { Genes }
 import ./taste { Taste }
 
 // How many springs a called pair take to come.
 pub const journey = 3
+
+// The berries that it takes to welcome one wanderer.
+pub const welcome_price = 4
 
 pub data Pair { valley: Craze, year: Year }
 pub Pair is Json
@@ -22,4 +25,12 @@ pub fn Pair.genes(self) -> Genes {
 
   dance = @valley.dance()
   Genes { dance, taste: Taste { from_mother: dance[0..3], from_father: dance[1..4] } }
+}
+
+pub fn Pair.male(self) -> Male {
+  Male { name: @name(:male), genes: @genes(), valley: @valley }
+}
+
+pub fn Pair.female(self) -> Female {
+  Female { name: @name(:female), genes: @genes(), valley: @valley }
 }
