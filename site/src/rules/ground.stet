@@ -6,7 +6,7 @@ import ./animals {
 import ./dancing { Performance, perform }
 import ./patches { Patch, Place, flock_size, patch_count }
 import ./steps { Surface, effort }
-import ./wanderers { Pair, welcome_price }
+import ./wanderers { Pair, Welcome, welcome_price }
 
 pub const basket_size = 20
 
@@ -261,6 +261,16 @@ pub fn Ground.has_welcomed(self, sex: Sex) -> Bool {
   if sex == :male { @male_aside is not none } else { @female_aside is not none }
 }
 
+pub proof fn wanderers_have_own_names(ground: Ground, pair: Pair) {
+  claim every male in ground.males { male.valley is not none or male.name != pair.name(:male) }
+  claim every female in ground.females {
+    female.valley is not none or female.name != pair.name(:female)
+  }
+
+  claim ground.male_aside?.name != pair.name(:male)
+  claim ground.female_aside?.name != pair.name(:female)
+}
+
 pub type Refusal = already_welcomed | too_few_berries
 
 // The wanderer of this animal's sex takes its place.
@@ -323,6 +333,28 @@ pub fn Ground.wanderers_place(self, sex: Sex) -> Place? {
     :male => try @males.find_where(it => it.valley is not none)
     :female => try @females.find_where(it => it.valley is not none)
   }
+}
+
+pub fn Ground.welcome_of(self, sex: Sex) -> Welcome? {
+  claim (result is not none) == @has_welcomed(sex)
+  claim if result is some(welcome) {
+    if sex == :male {
+      @male_aside?.name == welcome.instead_of
+        and any male in @males { male.name == welcome.name and male.valley == welcome.valley }
+    } else {
+      @female_aside?.name == welcome.instead_of and any female in @females {
+        female.name == welcome.name and female.valley == welcome.valley
+      }
+    }
+  }
+
+  place = try @wanderers_place(sex)
+  (name, valley, aside) = match sex {
+    :male => (@males[place].name, @males[place].valley, @male_aside?.name)
+    :female => (@females[place].name, @females[place].valley, @female_aside?.name)
+  }
+
+  Welcome { name, valley: try valley, instead_of: try aside }
 }
 
 pub fn Ground.send_back(edit self, sex: Sex) {

@@ -118,3 +118,13 @@ pub fn welcomed(take ground: Ground, places: [Who]) -> Ground {
 pub fn nearly_eaten_ground() -> Ground {
   fed(sample_ground(), [(:male(0), 3), (:male(1), 2), (:male(6), 8), (:male(7), 6)])
 }
+
+// Every male dances only scrapes, and every female likes SS and SS. West Nook is moss.
+pub fn scrapers() -> Ground {
+  sample = sample_ground()
+  Ground(
+    sample.males.map(it => male(it.name, "ssss")),
+    sample.females.map(it => female(it.name, "ss", "ss")),
+    [:earth, :earth, :earth, :moss, :earth],
+  )
+}

@@ -9,6 +9,7 @@ import ./heredity {
 import ./patches { Place, flock_size, patch_count }
 import ./spring { Spring, is_record_of }
 import ./steps { Surface }
+import ./wanderers { Pair }
 
 pub fn first_flock(edit rng: Rng) -> Ground {
   males = List.filled_by(flock_size, place => Male {
@@ -193,6 +194,22 @@ pub proof fn every_chick_comes_of_a_match(flock: Ground, ground: Ground, spring:
   require is_record_of(spring, ground) and is_offspring(flock, ground, spring)
   claim every son in flock.males { were_matched(son.parents, spring) }
   claim every daughter in flock.females { were_matched(daughter.parents, spring) }
+}
+
+// Whoever stepped aside or was left waiting doesn't dance, choose or have a chick.
+pub proof fn outsiders_take_no_part(flock: Ground, ground: Ground, spring: Spring, pair: Pair) {
+  require is_record_of(spring, ground) and is_offspring(flock, ground, spring)
+
+  spec him = if ground.male_aside is some(aside) { aside.name } else { pair.name(:male) }
+  spec her = if ground.female_aside is some(aside) { aside.name } else { pair.name(:female) }
+  claim every performance in spring.program { performance.name != him }
+  claim every verdict in spring.verdicts { verdict.name != her }
+  claim every son in flock.males { son.parents?.father != him and son.parents?.mother != her }
+  claim every daughter in flock.females {
+    daughter.parents?.father != him and daughter.parents?.mother != her
+  }
+
+  every_chick_comes_of_a_match(flock, ground, spring)
 }
 
 spec fn were_matched(parents: Parents?, spring: Spring) -> Bool {

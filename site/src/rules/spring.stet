@@ -1,33 +1,48 @@
-// The record of one spring: what each male danced, and whom each female chose.
+// The record of one spring: who was welcomed, what each male danced, and whom each female chose.
 import json { Json }
-import ./animals { energy_per_berry, male_appetite, unfed_energy }
+import ./animals { Sex, energy_per_berry, male_appetite, unfed_energy }
 import ./choosing { Program, Verdict, choose, is_her_best, is_nearest_of_her_best }
 import ./dancing { Performance }
 import ./ground { Ground, basket_size }
 import ./patches { Patch, flock_size, lookout_at, patch_count }
+import ./wanderers { Welcome, welcome_price }
 
 // One verdict for each female, in the order of their places.
 type Verdicts = List<Verdict> where it.size == flock_size
 
-pub type Spring { pub readonly program: Program, pub readonly verdicts: Verdicts }
+pub type Spring {
+  pub readonly program: Program,
+  pub readonly verdicts: Verdicts,
+  pub readonly male_welcome: Welcome? = none,
+  pub readonly female_welcome: Welcome? = none,
+}
   // Every female chose a dance that she watched, and watched none that she scored higher.
   claim every verdict in @verdicts {
     is_her_best(verdict.taste, verdict.lookout, @program, verdict.choice)
   }
   // She watched from where her place is.
   claim every place, verdict in @verdicts { verdict.lookout == lookout_at(place) }
-  // Every dancer had the energy of some meal, and all the meals came out of one basket.
+  // Every dancer had the energy of some meal, and the meals and the welcomes came out of one
+  // basket.
   claim every performance in @program {
     any berries in 0..=male_appetite {
       performance.energy == unfed_energy + energy_per_berry * berries
     }
   }
-  claim @program.sum(berries_behind) + @verdicts.sum(verdict => verdict.berries) <= basket_size
+  claim @program.sum(berries_behind)
+      + @verdicts.sum(verdict => verdict.berries)
+      + price_of(@male_welcome)
+      + price_of(@female_welcome)
+    <= basket_size
 
 pub Spring is Json
 
 fn berries_behind(performance: Performance) -> Int {
   (performance.energy - unfed_energy) / energy_per_berry
+}
+
+fn price_of(welcome: Welcome?) -> Int {
+  if welcome is none { 0 } else { welcome_price }
 }
 
 pub fn Spring.held_on(ground: Ground) -> Spring {
@@ -48,19 +63,29 @@ pub fn Spring.held_on(ground: Ground) -> Spring {
   })
 
   proof meals_fit_the_basket(ground, program, verdicts)
-  Spring { program, verdicts }
+  Spring {
+    program,
+    verdicts,
+    male_welcome: ground.welcome_of(:male),
+    female_welcome: ground.welcome_of(:female),
+  }
 }
 
 proof fn meals_fit_the_basket(ground: Ground, program: Program, verdicts: Verdicts) {
   require every place, performance in program { performance.energy == ground.males[place].energy() }
   require every place, verdict in verdicts { verdict.berries == ground.females[place].berries }
-  claim program.sum(berries_behind) + verdicts.sum(verdict => verdict.berries) <= basket_size
+  claim program.sum(berries_behind)
+      + verdicts.sum(verdict => verdict.berries)
+      + price_of(ground.welcome_of(:male))
+      + price_of(ground.welcome_of(:female))
+    <= basket_size
 
   prove program.sum(berries_behind) == ground.males[..patch_count].sum(male => male.berries)
 }
 
 // Each track belongs to the male who stood on that patch, with the food and the surface that he
-// had. Each female judged by her own taste, from where she stood.
+// had. Each female judged by her own taste, from where she stood. The welcomes are those that
+// stood.
 pub spec fn is_record_of(spring: Spring, ground: Ground) -> Bool {
   males_match = every place, performance in spring.program {
     performance.name == ground.males[place].name
@@ -76,7 +101,9 @@ pub spec fn is_record_of(spring: Spring, ground: Ground) -> Bool {
       and verdict.lookout == lookout_at(place)
   }
 
-  males_match and females_match
+  males_match
+    and females_match
+    and every sex: Sex { spring.welcome_of(sex) == ground.welcome_of(sex) }
 }
 
 // This can't be a claim of the type, since a save may hold springs that broke ties another way.
@@ -87,6 +114,10 @@ pub spec fn ties_go_to_the_nearest(spring: Spring) -> Bool {
 }
 
 pub fn Spring.dancer_on(self, patch: Patch) -> read Performance { @program[Int(patch)] }
+
+pub fn Spring.welcome_of(self, sex: Sex) -> Welcome? {
+  if sex == :male { @male_welcome } else { @female_welcome }
+}
 
 pub fn Spring.longest_track(self) -> Int {
   @program.map(performance => performance.track.size).max() else 0

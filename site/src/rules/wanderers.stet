@@ -14,6 +14,9 @@ pub const welcome_price = 4
 pub data Pair { valley: Craze, year: Year }
 pub Pair is Json
 
+// What a slab keeps of a welcome.
+pub data Welcome { name: Text, valley: Craze, instead_of: Text }
+
 pub fn Pair.name(self, sex: Sex) -> Text { wanderer_name(@year, sex) }
 
 pub fn Pair.genes(self) -> Genes {
