@@ -1,4 +1,5 @@
 import widgets/dialog
+import widgets/toasts
 import ./keeper
 import ./theater
 import ./views/controls { Controls }
@@ -35,5 +36,6 @@ view Page() {
     <Stack/>
     <FieldGuide/>
     <dialog.ConfirmDialog/>
+    <toasts.ToastList/>
   </main>
 }

@@ -1,7 +1,9 @@
 // What the pointer does on the ground: it feeds an animal, carries a male or resurfaces a patch.
+import widgets/toasts
 import ./keeper
 import ./rules/animals { Who }
 import ./rules/patches { Place }
+import ./rules/wanderers { welcome_price }
 import ./scene/geometry { Point }
 import ./scene/layout
 import ./scene/targets { Target, landing_at, target_at }
@@ -85,4 +87,17 @@ pub action feed(who: Who) {
   @eater = who
   await sleep(600ms)
   @eater = none
+}
+
+pub fn welcome(instead_of: Who) {
+  refusal = keeper.welcome(instead_of) else return
+  (left, meal) = (keeper.ground.berries_left(), keeper.ground.berries_of(instead_of))
+  name = keeper.ground.name_of(instead_of)
+  reason = match refusal {
+    :too_few_berries =>
+      "A welcome costs {welcome_price} berries. The basket has {left}, and {name} would give back {meal}."
+    :already_welcomed => "Another tab has already welcomed that wanderer."
+  }
+
+  toasts.show(reason, kind: :warning, duration: 8s)
 }

@@ -1,18 +1,19 @@
 // The saved game, and every change that the page makes to it.
 import json
 import storage
-import ./rules/animals { Who }
+import ./rules/animals { Sex, Who }
 import ./rules/fashion { Craze }
 import ./rules/game { Game }
-import ./rules/ground { Ground }
+import ./rules/ground { Ground, Refusal }
 import ./rules/patches { Patch, Place, patch_count }
 import ./rules/steps { Surface }
+import ./rules/wanderers { Pair }
 import ./scene/show { Show }
 
 const save_key = "dancing-ground"
 
-// A flock lasts for one year of one game.
-pub type FlockId { seed: u32, year: Int }
+// A flock lasts for one year of one game, and is visited by one pair.
+pub type FlockId { seed: u32, year: Int, pair: Pair? }
 
 // This is played until there's a save, and for as long as the save can't be read.
 var unsaved_game = wild_game()
@@ -25,7 +26,7 @@ pub live year = @saved.value.year()
 pub live pair = @saved.value.pair()
 pub live call = @saved.value.call
 pub live arrival = @saved.value.arrival
-pub live flock_id = FlockId { seed: @seed, year: @year }
+pub live flock_id = FlockId { seed: @seed, year: @year, pair: @pair }
 pub live save_is_unreadable = @saved.is_unreadable
 pub live save_has_failed = @saved.has_failed
 
@@ -58,7 +59,9 @@ pub fn start_over(given_up: FlockId) -> Bool {
 }
 
 // A chore is given only the ground, so none can reach the stack.
-fn tend(chore: pure fn(edit Ground)) { change(game => chore(edit game.ground)) }
+fn tend<R: Owned>(chore: pure fn(edit Ground) -> R) -> ignorable R? {
+  change(game => chore(edit game.ground))
+}
 
 pub fn feed(who: Who) { tend(it => it.feed(who)) }
 pub fn take_back(who: Who) { tend(it => it.take_back(who)) }
@@ -66,6 +69,12 @@ pub fn feed_dancers() { tend(it => it.feed_dancers()) }
 pub fn move_male(from: Place, to: Place) { tend(it => it.move_male(from, to)) }
 pub fn swap_males(one: Place, other: Place) { tend(it => it.swap_males(one, other)) }
 pub fn resurface(patch: Patch, surface: Surface) { tend(it => it.resurface(patch, surface)) }
+pub fn send_back(sex: Sex) { tend(it => it.send_back(sex)) }
+
+pub fn welcome(instead_of: Who) -> Refusal? {
+  waiting = try @pair
+  try tend(it => it.welcome(waiting, instead_of))
+}
 
 pub fn call_valley(valley: Craze?, is_last_springs: Bool) {
   change(game => game.call_valley(valley, is_last_springs: is_last_springs))

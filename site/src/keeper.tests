@@ -1,7 +1,7 @@
 import json
 import test_tabs { BrowserTab, css, wait }
 import ./pages { open_game, open_sample, pass_a_spring }
-import ./rules/helpers { sample_game }
+import ./rules/helpers { checksum, sample_game, sample_ground, visited, welcomed }
 import ./scene/layout
 
 with test_tabs
@@ -202,4 +202,61 @@ test "no move changes any flock but the one that was showing, and the tab then c
   expect tab.stored(:local, "dancing-ground") == json.encode(newer)
   expect tab.texts(css(".notebook h3"))[..2] == ["Ash", "Hob"]
   expect tab.value("Surface of The Mound") == "earth"
+}
+
+test "a call or a welcome is dropped if the flock or the pair that was showing has gone" {
+  set_time_limit(120s)
+  var shown = visited(welcomed(sample_ground(), [:female(0)]))
+  shown.call_valley(:meteor)
+
+  // Another tab has gone on a year, or reached this one without calling the Pogo.
+  var newer = Game(shown.seed)
+  for _ in 0..each(4, 3) { newer.hold_spring() }
+  newer.ground = shown.ground
+  newer.call_valley(:meteor)
+
+  tab = open_game(shown)
+  tab.store(:local, "dancing-ground", json.encode(newer), is_heard: false)
+  move = each(
+    "Welcome Scout",
+    "Send Lyra back",
+    "Call the Trench’s valley",
+    "Cancel the call to the Meteor’s valley",
+  )
+  tab.click(move)
+  if move == "Welcome Scout" { tab.click("Instead of Ash · The Mound") }
+  expect tab.stored(:local, "dancing-ground") == json.encode(newer)
+  expect not tab.has_text(css(".visitors h2"), "Pogo")
+}
+
+test "a tab that hasn't heard of a welcome doesn't pay for it again" {
+  tab = open_game(visited(sample_ground()))
+  newer = json.encode(visited(welcomed(sample_ground(), [:male(7)])))
+  tab.store(:local, "dancing-ground", newer, is_heard: false)
+  for label in ["Welcome Scout", "Instead of Ash · The Mound"] { tab.click(label) }
+  expect tab.has_text(css(".toast"), "Another tab has already welcomed that wanderer.")
+  expect tab.stored(:local, "dancing-ground") == newer and tab.is_visible("Send Scout back")
+}
+
+// Both checksums are of saves that the last build without wanderers wrote, so don't remake them.
+test "a save of 40 springs from before wanderers opens with a pair, and plays on as it did" {
+  set_time_limit(120s)
+  var game = Game(7)
+  for _ in 0..40 {
+    game.ground.feed_dancers()
+    game.hold_spring()
+  }
+
+  expect checksum(json.encode(game)) == "0bcfee006df5ac69"
+  tab = open_game(game)
+  expect tab.texts(css(".face h3")) == ["Slab 40"] and tab.count(css("#stack .wanderer")) == 0
+  for label in ["Call the Pogo’s valley", "Welcome Gust"] { tab.click(label) }
+  tab.click("Instead of {game.ground.males[0].name} · The Mound")
+  for label in ["Send Gust back", "Run 10 springs"] { tab.click(label) }
+  wait(3s)
+  for label in ["Hatch the eggs", "Run 10 springs"] { tab.click(label) }
+  wait(4500ms)
+  tab.click("Stop here")
+  expect tab.texts(css(".face h3")) == ["Slab 50"]
+  expect checksum(tab.stored(:local, "dancing-ground") else "") == "28b30486e665e64b"
 }

@@ -38,3 +38,19 @@ pub table letter_of(color: Str) -> Text {
   "#ffc93c" => "H"
   else      => "."
 }
+
+pub fn point(tab: BrowserTab, x: F64, y: F64) {
+  scale = tab.bounding_box(css("#ground")).width / 1200.0
+  tab.point_at(css("#ground"), x * scale, y * scale)
+}
+
+pub fn drag(tab: BrowserTab, path: [(F64, F64)]) {
+  for at, (x, y) in path {
+    point(tab, x, y)
+    if at == 0 { tab.pointer_down() }
+  }
+
+  tab.pointer_up()
+}
+
+pub fn order(tab: BrowserTab) -> Text { tab.texts(css(".notebook h3")).join(" ") }

@@ -100,6 +100,13 @@ pub fn Ground.berries_of(self, who: Who) -> Int {
   }
 }
 
+pub fn Ground.name_of(self, who: Who) -> Text {
+  match who {
+    :male(place) => @males[place].name
+    :female(place) => @females[place].name
+  }
+}
+
 pub fn Ground.can_feed(self, who: Who) -> Bool {
   // Only an empty basket or a full stomach stands in the way.
   claim result

@@ -5,11 +5,12 @@ import ../hand
 import ../keeper
 import ../rules/animals { Female, Male, Who }
 import ../rules/dancing { Performance }
+import ../rules/fashion { Craze }
 import ../rules/patches { Patch, Place, flock_size, patch_at, watched_from }
 import ../rules/steps { Surface }
 import ../rules/taste { Taste }
 import ./beads { Beads, Likes }
-import ./words { listed }
+import ./words { listed, valley_name }
 
 // Pointing at a female on the ground picks out her phrases in every dance.
 live pointed_taste: Taste? = match hand.hovered {
@@ -72,7 +73,14 @@ fn outlook(rehearsal: Performance) -> Text {
   }
 }
 
+view Origin(valley: Craze?) {
+  if valley is some(home) {
+    " " <span class="wanderer">"A wanderer from {valley_name(home)}."</span>
+  }
+}
+
 view Descent(male: Male) {
+  <Origin valley={male.valley}/>
   if male.parents is some(parents) {
     " "
     <span class="descent">
@@ -119,6 +127,7 @@ view FemaleRow(female: Female, place: Place) {
     </div>
     <small>
       <span class="outlook">"Will watch {listed(@watched)}."</span>
+      <Origin valley={female.valley}/>
       if female.parents is some(parents) {
         " "
         <span class="descent">"Daughter of {parents.mother} and {parents.father}."</span>

@@ -1,5 +1,7 @@
-import test_tabs { BrowserTab, css }
-import ../pages { ground_color, letter_of, open_game, open_sample, pass_a_spring }
+import test_tabs { css }
+import ../pages {
+  drag, ground_color, letter_of, open_game, open_sample, order, pass_a_spring, point,
+}
 import ../rules/helpers { like_minded_ground, sample_game }
 import ../rules/spring { Spring }
 import ../scene/show { Show }
@@ -42,22 +44,6 @@ test "the matches are painted with all eight nests, and each name in her mate's 
   expect picture.tags[5..].map(tag => ground_color(tab, tag.spot.x, tag.spot.y - 10.0))
     == List.filled_by(8, place => "{if place < 4 { west_color } else { east_color }}")
 }
-
-fn point(tab: BrowserTab, x: F64, y: F64) {
-  scale = tab.bounding_box(css("#ground")).width / 1200.0
-  tab.point_at(css("#ground"), x * scale, y * scale)
-}
-
-fn drag(tab: BrowserTab, path: [(F64, F64)]) {
-  for at, (x, y) in path {
-    point(tab, x, y)
-    if at == 0 { tab.pointer_down() }
-  }
-
-  tab.pointer_up()
-}
-
-fn order(tab: BrowserTab) -> Text { tab.texts(css(".notebook h3")).join(" ") }
 
 test "a click feeds the animal under it, until it's full" {
   tab = open_sample()

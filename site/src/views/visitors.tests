@@ -1,6 +1,6 @@
 import test_tabs { BrowserTab, css, wait }
-import ../pages { beads, open_game, open_sample, pass_a_spring }
-import ../rules/helpers { sample_ground, visited }
+import ../pages { beads, drag, open_game, open_sample, order, pass_a_spring }
+import ../rules/helpers { nearly_eaten_ground, sample_ground, visited }
 
 with test_tabs
 
@@ -77,4 +77,65 @@ test "a run stops for a pair whom another tab's spring has brought" {
   wait(300ms)
   expect run_until_it_stops(other) == "3"
   expect tab.is_visible("Hatch the eggs") and other.is_visible("Hatch the eggs")
+}
+
+test "a welcome that can't be paid for changes nothing, and the page says why" {
+  tab = open_game(visited(nearly_eaten_ground()))
+  saved = tab.stored(:local, "dancing-ground")
+  for label in ["Welcome Scout", "Instead of Basalt · West Ring · 2 berries back"] {
+    tab.click(label)
+  }
+
+  expect tab.has_text(
+    css(".toast"),
+    "A welcome costs 4 berries. The basket has 1, and Basalt would give back 2.",
+  )
+  expect tab.stored(:local, "dancing-ground") == saved
+  for label in ["Welcome Scout", "Instead of Ash · The Mound · 3 berries back"] { tab.click(label) }
+  expect tab.is_visible("0 berries in the basket") and tab.is_visible("Welcomed instead of Ash.")
+}
+
+test "a wanderer who was fed and moved can be sent back after a reload, and welcomed again" {
+  tab = open_game(visited(sample_ground()))
+  for label in ["Feed Ash", "Feed Ash", "Welcome Scout"] { tab.click(label) }
+  tab.click("Instead of Ash · The Mound · 2 berries back")
+  expect tab.is_visible("16 berries in the basket")
+  for _ in 0..3 { tab.click("Feed Scout") }
+  drag(tab, [(605.0, 320.0), (198.0, 310.0)])
+  tab.reload()
+  expect tab.is_visible("13 berries in the basket") and beads(tab, ".notebook")[3] == "HHHHHH"
+  expect tab.texts(css(".notebook .wanderer")) == ["A wanderer from the Pogo’s valley."]
+
+  tab.click("Send Scout back")
+  expect tab.is_visible("20 berries in the basket")
+  expect order(tab) == "Dash Basalt Cinder Ash Ember Flint Gravel Hob"
+  for label in ["Welcome Scout", "Instead of Hob · in the wings"] { tab.click(label) }
+  expect order(tab) == "Dash Basalt Cinder Ash Ember Flint Gravel Scout"
+}
+
+test "the keys alone can welcome a wanderer and send her back, but not once they're dancing" {
+  tab = open_game(visited(sample_ground()))
+  tab.click("Females and tastes")
+  tab.focus("Let them dance")
+  for key in ["tab", "tab", "tab", "enter", "down", "enter"] { tab.press(key) }
+  expect order(tab) == "Alder Lyra Cycad Dewy Elm Fern Ginkgo Hazel"
+  expect tab.count(css(".notebook .wanderer")) == 1 and tab.is_focused("Send Lyra back")
+  tab.press("enter")
+  expect order(tab) == "Alder Briar Cycad Dewy Elm Fern Ginkgo Hazel"
+  expect tab.is_focused("Welcome Lyra") and tab.count(css(".offer")) == 2
+  tab.click("Let them dance")
+  expect tab.count(css(".offer")) == 0
+}
+
+test "two tabs share their welcomes and their call, and a new flock clears them" {
+  game = visited(sample_ground())
+  (tab, other) = (open_game(game), open_game(game))
+  for label in ["Welcome Scout", "Instead of Ash · The Mound"] { tab.click(label) }
+  for label in ["Welcome Lyra", "Instead of Elm · middle lookout"] { other.click(label) }
+  other.click("Call the Meteor’s valley")
+  expect tab.is_visible("12 berries in the basket") and other.is_visible("Send Scout back")
+  expect coming(tab) == "A pair from the Meteor’s valley will come in spring 7."
+  for label in ["New flock", "Start over"] { tab.click(label) }
+  expect other.is_visible("20 berries in the basket") and other.count(css(".offer")) == 0
+  expect coming(other) == no_call
 }
