@@ -2,7 +2,7 @@
 import browser
 import ../scene/poses { Pose }
 import ../scene/scene { Actor, Fan }
-import ./pen { Pen, line, oval, placed, shape, step_color }
+import ./pen { Pen, line, oval, placed, shape, step_color, wanderer_blue, wanderer_white }
 import ./trinkets { paint_stars }
 
 const hip_height = 42.0
@@ -13,7 +13,10 @@ type Coat { back: Text, shade: Text, belly: Text, is_male: Bool }
 // Males are dark, to set off their tails. The exact hue goes by the name.
 fn coat_of(actor: Actor) -> Coat {
   quirk = actor.name.bytes.sum(letter => Int(letter) * 7)
-  if actor.who is :male(_) {
+  is_male = actor.role.sex() == :male
+  if actor.is_wanderer {
+    Coat { back: wanderer_white, shade: "#66748f", belly: "#b4c2da", is_male }
+  } else if is_male {
     hue = 205 + quirk % 110
     Coat {
       back: "hsl({hue} 38% 35%)",
@@ -66,6 +69,7 @@ fn body(pen: Pen, coat: Coat, actor: Actor) {
   placed(pen, 17.0, -9.0, turn: pose.nod, () => {
     shape(pen, coat.back, "M-11 -6 C2 -12 -2 -26 4 -40 L19 -34 C13 -24 18 -6 10 8 z")
     shape(pen, coat.belly, "M19 -34 C13 -24 18 -6 10.5 8 L5 4 C12 -8 8 -24 13 -34 z")
+    if actor.is_wanderer { line(pen, wanderer_blue, 7.0, "M14 -15 L0 -19 l-17 -5 M0 -19 l-14 5") }
 
     // Like a bird's, the head stays nearly level while the body tips.
     placed(pen, 12.0, -39.0, turn: -0.62 * (pose.nod + pose.lean), () => head(pen, coat, pose))

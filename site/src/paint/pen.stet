@@ -12,6 +12,10 @@ pub table step_color(step: Step) -> Str {
   :hop    => "#ffc93c"
 }
 
+// A wanderer is white, and wears a blue scarf. style.css has the same blue.
+pub const wanderer_white = "#f4f7fc"
+pub const wanderer_blue = "#1d5fd0"
+
 // Sizes and clears a canvas, and returns a pen on which it's `width` units wide.
 pub fn fresh_pen(canvas: HTMLCanvasElement, width: F64, height: F64, density: F64 = 2.0) -> Pen? {
   pen = try canvas.get_context("2d")

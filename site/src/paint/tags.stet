@@ -5,6 +5,7 @@ import ../rules/steps { Step }
 import ../rules/taste { Taste }
 import ../scene/scene { Tag }
 import ./pen { Pen, line, oval, placed, rounded_box, step_color, write }
+import ./trinkets { paint_wanderers_mark }
 
 const bead_width = 18.0
 const name_font = "600 16px system-ui, sans-serif"
@@ -22,10 +23,12 @@ pub fn paint_tag(pen: Pen, tag: Tag) {
   (color, ink) = tag.party.map(party_colors) else ("#231a22c8", "#fffaf0")
   pen.font = name_font
   berry_room = if tag.berries > 0 { 32.0 } else { 0.0 }
-  half = (pen.measure_text(tag.name).width + berry_room) / 2.0 + 10.0
+  mark_room = if tag.is_wanderer { 18.0 } else { 0.0 }
+  half = (pen.measure_text(tag.name).width + berry_room + mark_room) / 2.0 + 10.0
   placed(pen, tag.spot.x, tag.spot.y, () => {
     rounded_box(pen, color, -half, -12.0, 2.0 * half, 24.0, 12.0)
-    write(pen, ink, name_font, tag.name, -berry_room / 2.0, 1.0)
+    write(pen, ink, name_font, tag.name, (mark_room - berry_room) / 2.0, 1.0)
+    if tag.is_wanderer { paint_wanderers_mark(pen, 12.0 - half, 0.0) }
     if tag.berries > 0 {
       oval(pen, "#f04c7c", half - 29.0, 0.0, 6.0, 6.0)
       oval(pen, "#ffd0dc", half - 31.0, -2.0, 1.6, 1.6)
@@ -33,6 +36,7 @@ pub fn paint_tag(pen: Pen, tag: Tag) {
     }
 
     if tag.taste is some(taste) { paint_taste(pen, taste) }
+    if not tag.dance.is_empty() { paint_phrase(pen, tag.dance, -F64(tag.dance.size) * bead_width / 2.0) }
     if tag.energy_share is some(share) {
       line(pen, "#231a22c8", 9.0, "M-36 20 h72")
       if share > 0.0 { line(pen, "#c6f07a", 5.0, "M-36 20 h{72.0 * share}") }

@@ -3,7 +3,7 @@ import browser
 import math { tau }
 import ../scene/geometry { Point }
 import ../scene/scene { Heart }
-import ./pen { Pen, line, oval, placed, shape }
+import ./pen { Pen, line, oval, placed, shape, wanderer_blue, wanderer_white }
 
 const heart_outline = "M0 10 C-16 -1 -10 -14 0 -5 C10 -14 16 -1 0 10 z"
 
@@ -12,6 +12,12 @@ pub fn paint_heart(pen: Pen, heart: Heart) {
     line(pen, "#fffaf0", 3.0, heart_outline)
     shape(pen, "#ee4477", heart_outline)
   })
+}
+
+// The compass star that goes before a wanderer's name.
+pub fn paint_wanderers_mark(pen: Pen, x: F64, y: F64) {
+  oval(pen, wanderer_white, x, y, 11.0, 11.0)
+  placed(pen, x, y, () => shape(pen, wanderer_blue, "M0 -10 L3 -3 10 0 3 3 0 10 -3 3 -10 0 -3 -3 z"))
 }
 
 pub fn paint_nest(pen: Pen, spot: Point) {

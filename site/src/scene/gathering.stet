@@ -128,7 +128,7 @@ fn room_for_female(spot: Point) -> List<Rect> {
 
 // His name with its energy bar, and all of him but his tail.
 fn room_for_dancer(male: Actor) -> List<Rect> {
-  tag = Rect(-50.0, -14.0, 50.0, 27.0).placed(layout.tag_spot(male.who))
+  tag = Rect(-50.0, -14.0, 50.0, 27.0).placed(male.role.tag_spot())
   if has_collapsed(male) { return [tag, on_male(Rect(-40.0, -60.0, 104.0, 14.0), male)] }
   (body, head) = (Rect(-30.0, -66.0, 32.0, 2.0), Rect(-16.0, -126.0, 52.0, -66.0))
   [tag, on_male(body, male), on_male(head, male)]

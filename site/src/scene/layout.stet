@@ -1,6 +1,6 @@
 // Where everything stands in the picture of the ground.
 import math { pi, tau }
-import ../rules/animals { Who }
+import ../rules/animals { Sex, Who }
 import ../rules/patches { Patch, Place, patch_at, patch_count, watched_from }
 import ./geometry { Point }
 
@@ -33,6 +33,12 @@ pub fn male_spot(place: Place) -> Point {
 pub fn female_spot(place: Place) -> Point {
   x = [84.0, 210.0, 336.0, 536.0, 664.0, 864.0, 990.0, 1116.0][place]
   Point(x, 700.0)
+}
+
+// The pair wait at either edge, between a nook's name and the females' heads.
+pub table waiting_spot(sex: Sex) -> Point {
+  :male   => Point(118.0, 542.0)
+  :female => Point(1090.0, 542.0)
 }
 
 // Whether the middle of one patch is nearer than another's to the female in this place.

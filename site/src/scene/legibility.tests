@@ -10,7 +10,7 @@ import ../rules/spring { Spring }
 import ../rules/steps { Surface }
 import ./geometry { Point }
 import ./layout
-import ./scene { Actor, Scene }
+import ./scene { Actor, Role, Scene }
 import ./show { Show }
 
 fn last_picture(ground: Ground, beats_later: F64 = 0.0) -> Scene {
@@ -18,7 +18,9 @@ fn last_picture(ground: Ground, beats_later: F64 = 0.0) -> Scene {
   played.scene_at(played.closing_beat() + beats_later)
 }
 
-fn females_in(picture: Scene) -> List<Actor> { picture.actors.filter(it => it.who is :female(_)) }
+fn females_in(picture: Scene) -> List<Actor> {
+  picture.actors.filter(it => it.role.sex() == :female)
+}
 
 fn length(gap: Point) -> F64 { gap.x.hypot(gap.y) }
 
@@ -69,7 +71,7 @@ test "West Ring's admirers don't stand on each other, or under West Nook's name"
 type Kind = head | body | nest | her_name | his_name | bar | heart
 
 // A rectangle around something that's drawn. An animal's own head and body may meet.
-type Part { kind: Kind, middle: Point, half: Point, animal: Who? = none }
+type Part { kind: Kind, middle: Point, half: Point, animal: Role? = none }
 
 // The widest names, such as Heather, come to this in a wide font.
 const widest_tag = 96.0
@@ -105,7 +107,7 @@ fn head_and_body(actor: Actor) -> List<Part> {
       kind,
       middle: actor.spot + Point(facing * at.x, at.y) * actor.scale(),
       half: half * actor.scale(),
-      animal: actor.who,
+      animal: actor.role,
     }
   )
 }
@@ -114,7 +116,7 @@ fn turned(x: F64, y: F64, angle: F64) -> Point {
   Point(x * angle.cos() - y * angle.sin(), x * angle.sin() + y * angle.cos())
 }
 
-fn Part.belongs_to_male(self) -> Bool { @animal is some(:male(_)) or @kind is :his_name | :bar }
+fn Part.belongs_to_male(self) -> Bool { @animal?.sex() == :male or @kind is :his_name | :bar }
 
 fn Part.covers(self, other: Part) -> Bool {
   // The males and their names are wherever the dancing left them.

@@ -1,22 +1,41 @@
 // A description of one frame, which the painters draw without knowing the rules.
 import math { pi }
-import ../rules/animals { Who }
+import ../rules/animals { Sex, Who }
 import ../rules/ground { Ground }
 import ../rules/patches { Patch, Place, flock_size, lookout_at, patch_count }
 import ../rules/steps { Step, Surface }
 import ../rules/taste { Taste }
+import ../rules/wanderers { Pair }
 import ./geometry { Point }
 import ./layout
 import ./poses { Pose }
 
+// A wanderer who has been welcomed is a member of the flock.
+pub type Role = member(Who) | waiting(Sex)
+
+pub fn Role.sex(self) -> Sex {
+  match self {
+    :member(who) => who.sex()
+    :waiting(sex) => sex
+  }
+}
+
+pub fn Role.tag_spot(self) -> Point {
+  match self {
+    :member(who) => layout.tag_spot(who)
+    :waiting(sex) => layout.waiting_spot(sex) + Point(0.0, 18.0)
+  }
+}
+
 pub data Actor {
-  who: Who,
+  role: Role,
   name: Text,
   plumes: List<Step>,  // A tail has a feather for each step of his dance, or of her phrases.
   spot: Point,
   faces_left: Bool,
   pose: Pose,
   is_in_front: Bool = false,  // Admirers are drawn last, so that no tail can hide one.
+  is_wanderer: Bool = false,
 }
 
 pub data Heart { spot: Point, size: F64 }
@@ -26,6 +45,8 @@ pub data Tag {
   name: Text,
   berries: Int = 0,
   taste: Taste? = none,
+  dance: List<Step> = [],
+  is_wanderer: Bool = false,
   energy_share: F64? = none,
   party: Patch? = none,  // A chosen male and his admirers all wear the color of his patch.
 }
@@ -40,8 +61,10 @@ pub data Scene {
   sight_lines: List<(Point, Point)> = [],
 }
 
+pub fn Actor.marked(take self, is_wanderer: Bool) -> Actor { Actor { ..self, is_wanderer } }
+
 pub fn Actor.scale(self) -> F64 {
-  if @who is :female(_) { layout.female_scale_at(@spot) } else { layout.scale_at(@spot) }
+  if @role.sex() == :female { layout.female_scale_at(@spot) } else { layout.scale_at(@spot) }
 }
 
 // The feathers at the end of a tail. Its middle and its spread are angles.
@@ -51,44 +74,80 @@ pub data Fan { middle: F64, spread: F64, length: F64 }
 pub fn Actor.fan(self) -> Fan {
   count = F64(@plumes.size)
   spread = min(0.3 * count, 2.2 + 0.035 * count) * (0.25 + 0.75 * @pose.tail)
-  length = if @who is :male(_) { 32.0 + 1.25 * count } else { 25.0 }
+  length = if @role.sex() == :male { 32.0 + 1.25 * count } else { 25.0 }
   Fan { middle: pi + 0.22 * spread, spread, length }
 }
 
-// The flock as it waits for the dancing to begin.
-pub fn waiting_scene(ground: Ground, time: F64) -> Scene {
+// The flock as it waits for the dancing to begin, and any of the pair who are still at the edge.
+pub fn waiting_scene(ground: Ground, time: F64, pair: Pair? = none) -> Scene {
   males = List.filled_by(flock_size, place => {
-    standing_male(place, ground.males[place].name, ground.males[place].genes.dance, time)
+    male = ground.males[place]
+    standing_male(place, male.name, male.genes.dance, time).marked(male.valley is not none)
   })
 
   females = List.filled_by(flock_size, place => {
-    standing_female(place, ground.females[place].name, ground.females[place].genes.taste, time)
+    female = ground.females[place]
+    standing_female(place, female.name, female.genes.taste, time).marked(female.valley is not none)
   })
 
-  Scene { surfaces: ground.surfaces, actors: males + females, tags: tags_of(ground) }
+  var scene = Scene { surfaces: ground.surfaces, actors: males + females, tags: tags_of(ground) }
+  for sex in Sex.all {
+    if pair is some(visitors) and not ground.has_welcomed(sex) {
+      scene.add_waiting(visitors, sex, time)
+    }
+  }
+
+  scene
+}
+
+fn Scene.add_waiting(edit self, pair: Pair, sex: Sex, time: F64) {
+  (role, name, genes) = (Role.waiting(sex), pair.name(sex), pair.genes())
+  plumes = if sex == :male {
+    genes.dance
+  } else {
+    genes.taste.from_mother + genes.taste.from_father
+  }
+
+  @actors.push(standing(role, name, plumes, layout.waiting_spot(sex), time).marked(true))
+
+  tag = Tag { spot: role.tag_spot(), name, is_wanderer: true }
+  @tags.push(
+    if sex == :male { Tag { ..tag, dance: genes.dance } } else { Tag { ..tag, taste: genes.taste } }
+  )
 }
 
 fn tags_of(ground: Ground) -> List<Tag> {
   var tags = List<Tag>()
   for place, male in ground.males {
-    tags.push(Tag { spot: layout.tag_spot(:male(place)), name: male.name, berries: male.berries })
+    tags.push(Tag {
+      spot: layout.tag_spot(:male(place)),
+      name: male.name,
+      berries: male.berries,
+      is_wanderer: male.valley is not none,
+    })
   }
 
   for place, female in ground.females {
     spot = layout.tag_spot(:female(place))
-    tags.push(Tag { spot, name: female.name, berries: female.berries, taste: female.genes.taste })
+    tags.push(Tag {
+      spot,
+      name: female.name,
+      berries: female.berries,
+      taste: female.genes.taste,
+      is_wanderer: female.valley is not none,
+    })
   }
 
   tags
 }
 
 pub fn standing_male(place: Place, name: Str, dance: [Step], time: F64) -> Actor {
-  standing(:male(place), name, dance, layout.male_spot(place), time)
+  standing(:member(:male(place)), name, dance, layout.male_spot(place), time)
 }
 
 pub fn standing_female(place: Place, name: Str, taste: Taste, time: F64) -> Actor {
   standing(
-    :female(place),
+    :member(:female(place)),
     name,
     taste.from_mother + taste.from_father,
     layout.female_spot(place),
@@ -96,19 +155,19 @@ pub fn standing_female(place: Place, name: Str, taste: Taste, time: F64) -> Acto
   )
 }
 
-fn standing(who: Who, name: Str, plumes: [Step], spot: Point, time: F64) -> Actor {
+fn standing(role: Role, name: Str, plumes: [Step], spot: Point, time: F64) -> Actor {
   // Each animal's clock is offset by where it stands, so that they don't all blink at once.
-  Actor { who, name, plumes, spot, faces_left: spot.x > 630.0, pose: poses.idle(time + spot.x) }
+  Actor { role, name, plumes, spot, faces_left: spot.x > 630.0, pose: poses.idle(time + spot.x) }
 }
 
 pub fn Scene.set_eating(edit self, who: Who, time: F64) {
-  if edit @actors.first_where(actor => actor.who == who) is some(eater) {
+  if edit @actors.first_where(actor => actor.role == :member(who)) is some(eater) {
     eater.pose = poses.pecking(time)
   }
 }
 
 pub fn Scene.set_carried(edit self, place: Place, hand: Point, time: F64) {
-  if edit @actors.first_where(actor => actor.who == :male(place)) is some(male) {
+  if edit @actors.first_where(actor => actor.role == :member(:male(place))) is some(male) {
     male.spot = hand + Point(0.0, 60.0)
     male.pose = poses.flailing(time)
   }

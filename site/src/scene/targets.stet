@@ -12,7 +12,7 @@ pub type Target = animal(Who) | floor(Patch)
 pub fn target_at(point: Point, ground: Ground) -> Target? {
   // A long tail may reach behind a neighbor's head.
   touched = waiting_scene(ground, 0.0).actors.filter(actor => is_on_head_or_tail(point, actor))
-  if touched.max_by(actor => actor.spot.y) is some(foremost) { return Target.animal(foremost.who) }
+  if touched.max_by(actor => actor.spot.y)?.role is some(:member(who)) { return Target.animal(who) }
 
   for place in 0..flock_size {
     if is_on_body(point, layout.male_spot(place), 6.0) { return Target.animal(:male(place)) }

@@ -22,7 +22,7 @@ fn animate(canvas: HTMLCanvasElement) {
 fn current_scene(time: F64) -> Scene {
   if theater.playing is some(playing) { return playing.scene_at(theater.beat) }
 
-  var scene = waiting_scene(keeper.ground, time)
+  var scene = waiting_scene(keeper.ground, time, pair: keeper.pair)
   if hand.eater is some(who) { scene.set_eating(who, time) }
   if hand.carried is some(place) and hand.position is some(point) {
     scene.set_carried(place, point, time)

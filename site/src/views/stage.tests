@@ -1,9 +1,11 @@
-import test_tabs { css }
+import test_tabs { BrowserTab, css }
 import ../pages {
   drag, ground_color, letter_of, open_game, open_sample, order, pass_a_spring, point,
 }
-import ../rules/helpers { like_minded_ground, sample_game }
+import ../rules/ground { Ground }
+import ../rules/helpers { like_minded_ground, sample_game, visited }
 import ../rules/spring { Spring }
+import ../scene/geometry { Point }
 import ../scene/show { Show }
 
 with test_tabs
@@ -119,4 +121,34 @@ test "a finger can carry a male sideways" {
   tab.finger_move(css("#ground"), 830.0 * scale, 490.0 * scale)
   tab.finger_up()
   expect order(tab) == "Ash Cinder Basalt Dash Ember Flint Gravel Hob"
+}
+
+// Whether anything but the landscape is painted on the line between two points of the picture.
+fn is_crossed(tab: BrowserTab, from: Point, to: Point) -> Bool {
+  scale = tab.bounding_box(css("#ground")).width / 1200.0
+  stops = (from.distance(to) / 5.0).to_int_clamped(1, 400)
+  List
+    .filled_by(stops + 1, stop => from.toward(to, F64(stop) / F64(stops)) * scale)
+    .any(spot => tab.color_at(css("#ground"), spot.x, spot.y).a > 0)
+}
+
+fn longest_tails() -> Ground {
+  dance = "hb".repeat(24)
+  like_minded_ground([dance, dance, dance, dance, dance])
+}
+
+test "bare grass runs all round each waiting wanderer, even beside the longest tails" {
+  set_time_limit(120s)
+  tab = open_game(visited(longest_tails()))
+  tab.resize(each(360, 1366), 800, pixel_ratio: 2.0)
+  for (left, right, x) in [(4.0, 205.0, 118.0), (1000.0, 1190.0, 1090.0)] {
+    expect ground_color(tab, x, 560.0) != "#000000"
+    corners = [Point(left, 418.0), Point(right, 418.0), Point(right, 603.0), Point(left, 603.0)]
+    for side in 0..4 {
+      expect not is_crossed(tab, corners[side], corners[(side + 1) % 4])
+    }
+  }
+
+  expect ground_color(tab, 135.0, 487.0) == "#f4f7fc"
+    and ground_color(tab, 1078.0, 504.0) == "#f4f7fc"
 }
