@@ -1,13 +1,14 @@
-// What the pointer does on the ground: it feeds an animal, carries a male or resurfaces a patch.
+// What the pointer does on the ground: it feeds an animal, carries one or resurfaces a patch.
 import widgets/toasts
 import ./keeper
 import ./rules/animals { Who }
-import ./rules/patches { Place }
 import ./rules/wanderers { welcome_price }
 import ./scene/geometry { Point }
 import ./scene/layout
+import ./scene/scene { Role }
 import ./scene/targets { Target, landing_at, target_at }
 import ./theater
+import ./views/words { offer_line }
 
 // A press that moves further than this is a drag, and not a click.
 const slop = 16.0
@@ -19,13 +20,14 @@ var press: Press? = none
 pub var eater: Who? = none
 
 pub live hovered: Target? = if @position is some(position) and theater.playing is none {
-  target_at(position, keeper.ground)
+  target_at(position, keeper.ground, pair: keeper.pair)
 } else {
   none
 }
 
-pub live carried: Place? = match @press {
-  some(Press { target: :animal(:male(place)), has_moved: true, .. }) => place
+pub live carried: Role? = match @press {
+  some(Press { target: :animal(:male(place)), has_moved: true, .. }) => Role.member(:male(place))
+  some(Press { target: :waiting(sex), has_moved: true, .. }) => Role.waiting(sex)
   else => none
 }
 
@@ -52,8 +54,9 @@ pub fn release(event: PointerEvent) {
   if ended.pointer_id != event.id { return }
   if not ended.has_moved {
     tap(ended.target)
-  } else if @carried is some(from) and landing_at(point_of(event), keeper.ground) is some(to) {
-    keeper.swap_males(from, to)
+  } else if @carried is some(role) and landing_at(point_of(event), keeper.ground, role.sex()) is some(to) {
+    if role is :member(:male(from)) { keeper.swap_males(from, to) }
+    if role is :waiting(sex) { welcome(Who(sex, to)) }
   }
 
   @press = none
@@ -66,7 +69,7 @@ pub fn let_go() {
 
 // A press means nothing once the flock that it began on has gone.
 task forget_old_flock {
-  restart on keeper.year, theater.playing is none
+  restart on keeper.flock_id, theater.playing is none
 
   @press = none
 }
@@ -76,6 +79,7 @@ fn point_of(event: PointerEvent) -> Point { Point(event.x, event.y) * (layout.wi
 fn tap(target: Target) {
   match target {
     :animal(who) => if keeper.ground.can_feed(who) { feed(who) }
+    :waiting(sex) => if keeper.pair is some(pair) { toasts.show(offer_line(pair, sex)) }
     :floor(patch) => keeper.resurface(patch, keeper.ground.surfaces[Int(patch)].next())
   }
 }

@@ -166,10 +166,10 @@ pub fn Scene.set_eating(edit self, who: Who, time: F64) {
   }
 }
 
-pub fn Scene.set_carried(edit self, place: Place, hand: Point, time: F64) {
-  if edit @actors.first_where(actor => actor.role == :member(:male(place))) is some(male) {
-    male.spot = hand + Point(0.0, 60.0)
-    male.pose = poses.flailing(time)
+pub fn Scene.set_carried(edit self, role: Role, hand: Point, time: F64) {
+  if edit @actors.first_where(actor => actor.role == role) is some(animal) {
+    animal.spot = hand + Point(0.0, 60.0)
+    animal.pose = poses.flailing(time)
   }
 }
 

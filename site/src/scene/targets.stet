@@ -1,17 +1,26 @@
 // What's under the pointer while the flock is waiting.
-import ../rules/animals { Who }
+import ../rules/animals { Sex, Who }
 import ../rules/ground { Ground }
 import ../rules/patches { Patch, Place, flock_size }
+import ../rules/wanderers { Pair }
 import ./geometry { Point }
 import ./layout
 import ./poses { Pose, resting_tail }
 import ./scene { Actor, waiting_scene }
 
-pub type Target = animal(Who) | floor(Patch)
+pub type Target = animal(Who) | waiting(Sex) | floor(Patch)
 
-pub fn target_at(point: Point, ground: Ground) -> Target? {
+pub fn target_at(point: Point, ground: Ground, pair: Pair? = none) -> Target? {
+  actors = waiting_scene(ground, 0.0, pair: pair).actors
+  for actor in actors {
+    if actor.role is :waiting(sex)
+        and (is_on_head_or_tail(point, actor) or is_on_body(point, actor.spot, 56.0)) {
+      return Target.waiting(sex)
+    }
+  }
+
   // A long tail may reach behind a neighbor's head.
-  touched = waiting_scene(ground, 0.0).actors.filter(actor => is_on_head_or_tail(point, actor))
+  touched = actors.filter(actor => is_on_head_or_tail(point, actor))
   if touched.max_by(actor => actor.spot.y)?.role is some(:member(who)) { return Target.animal(who) }
 
   for place in 0..flock_size {
@@ -22,12 +31,13 @@ pub fn target_at(point: Point, ground: Ground) -> Target? {
   Target.floor(try Patch.all.first_where(patch => is_on_floor(point, patch)))
 }
 
-// The place that a male takes if he's put down here.
-pub fn landing_at(point: Point, ground: Ground) -> Place? {
+// The place that an animal of this sex takes if it's put down here.
+pub fn landing_at(point: Point, ground: Ground, sex: Sex) -> Place? {
   match try target_at(point, ground) {
-    :animal(:male(place)) => place
-    :animal(:female(_)) => none
-    :floor(patch) => Int(patch)
+    :animal(:male(place)) if sex == :male => place
+    :animal(:female(place)) if sex == :female => place
+    :floor(patch) if sex == :male => Int(patch)
+    else => none
   }
 }
 

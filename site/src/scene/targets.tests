@@ -1,7 +1,7 @@
 import test_tabs { css, wait }
 import ../pages { hex, letter_of, open_game }
 import ../rules/ground { Ground }
-import ../rules/helpers { like_minded_ground, sample_game }
+import ../rules/helpers { like_minded_ground, pogo_pair, sample_game, welcomed }
 
 // No two males who stand together have feathers of one color.
 fn ground_with_tails(feathers: Int) -> Ground {
@@ -44,4 +44,12 @@ test "no tail takes the pointer from the sides or the front of a patch" {
   for offset in [Point(-90.0, 0.0), Point(90.0, 0.0), Point(0.0, 30.0)] {
     expect target_at(layout.center_of(patch) + offset, ground) == Target.floor(patch)
   }
+}
+
+test "the pointer finds a wanderer at the edge only while it's waiting there" {
+  (sex, ground) = (each(Sex.all), ground_with_tails(48))
+  body = layout.waiting_spot(sex) - Point(0.0, 35.0)
+  expect target_at(body, ground, pair: pogo_pair) == Target.waiting(sex)
+  expect target_at(body, ground) is none
+  expect target_at(body, welcomed(ground, [Who(sex, 0)]), pair: pogo_pair) is none
 }

@@ -3,15 +3,18 @@ import ../hand
 import ../keeper
 import ../rules/animals { Who }
 import ../rules/patches { Patch }
-import ./words { costs_line }
+import ./words { costs_line, offer_line }
 
 pub view Hint() {
   <p class="plaque hint">
-    if hand.carried is some(place) {
+    if hand.carried is some(:member(:male(place))) {
       "Drop {keeper.ground.males[place].name} on a patch or another male to swap."
+    } else if hand.carried is some(:waiting(sex)) {
+      "Drop the wanderer on the {sex.name} who is to step aside."
     } else {
       match hand.hovered {
         some(:animal(who)) => "{animal_hint(who)}"
+        some(:waiting(sex)) => if keeper.pair is some(pair) { "{offer_line(pair, sex)}" }
         some(:floor(patch)) => "{floor_hint(patch)}"
         none => "Click a dinosaur to feed it, or a patch to change it. Drag a male to move him."
       }

@@ -5,6 +5,7 @@ import ../keeper
 import ../paint/frame { paint_frame }
 import ../paint/landscape { paint_landscape }
 import ../paint/pen { fresh_pen }
+import ../rules/animals { Who }
 import ../scene/layout { height, width }
 import ../scene/scene { Scene, waiting_scene }
 import ../scene/targets { landing_at }
@@ -24,9 +25,11 @@ fn current_scene(time: F64) -> Scene {
 
   var scene = waiting_scene(keeper.ground, time, pair: keeper.pair)
   if hand.eater is some(who) { scene.set_eating(who, time) }
-  if hand.carried is some(place) and hand.position is some(point) {
-    scene.set_carried(place, point, time)
-    if landing_at(point, keeper.ground) is some(landing) { scene.show_sight_lines(:male(landing)) }
+  if hand.carried is some(role) and hand.position is some(point) {
+    scene.set_carried(role, point, time)
+    if landing_at(point, keeper.ground, role.sex()) is some(landing) {
+      scene.show_sight_lines(Who(role.sex(), landing))
+    }
   } else if hand.hovered is some(:animal(who)) {
     scene.show_sight_lines(who)
   }
@@ -52,6 +55,8 @@ pub view Stage(children: view()) {
       on.pointerup={hand.release(event)}
       on.pointercancel={hand.let_go()}
       on.pointerleave={hand.let_go()}
+      // A wanderer may be carried straight up or down, which would otherwise scroll the page.
+      on.touchstart={if hand.hovered is some(:waiting(_)) { event.prevent_default() }}
     ></canvas>
     children()
   </div>

@@ -1,9 +1,12 @@
+import json
 import test_tabs { BrowserTab, css }
 import ../pages {
   drag, ground_color, letter_of, open_game, open_sample, order, pass_a_spring, point,
 }
 import ../rules/ground { Ground }
-import ../rules/helpers { like_minded_ground, sample_game, visited }
+import ../rules/helpers {
+  like_minded_ground, nearly_eaten_ground, sample_game, sample_ground, visited,
+}
 import ../rules/spring { Spring }
 import ../scene/geometry { Point }
 import ../scene/show { Show }
@@ -151,4 +154,46 @@ test "bare grass runs all round each waiting wanderer, even beside the longest t
 
   expect ground_color(tab, 135.0, 487.0) == "#f4f7fc"
     and ground_color(tab, 1078.0, 504.0) == "#f4f7fc"
+}
+
+test "a wanderer takes the place of the animal that it's dragged onto, and can then be fed" {
+  tab = open_game(visited(sample_ground()))
+  point(tab, 118.0, 500.0)
+  expect tab.texts(css(".hint"))
+    == ["Drag Scout, from the Pogo’s valley, onto a male for 4 berries."]
+  drag(tab, [(118.0, 500.0), (830.0, 480.0)])
+  drag(tab, [(1090.0, 510.0), (536.0, 670.0)])
+  drag(tab, [(536.0, 670.0)])
+  expect order(tab) == "Ash Basalt Scout Dash Ember Flint Gravel Hob"
+  expect tab.is_visible("Welcomed instead of Dewy.") and tab.is_visible("11 berries in the basket")
+}
+
+test "a wanderer who's clicked, or dropped on the grass or the other sex, goes on waiting" {
+  tab = open_game(visited(sample_ground()))
+  for end in [(600.0, 560.0), (536.0, 670.0)] { drag(tab, [(118.0, 500.0), end]) }
+  for end in [(830.0, 480.0), (280.0, 530.0)] { drag(tab, [(1090.0, 510.0), end]) }
+  drag(tab, [(1090.0, 510.0)])
+  expect tab.has_text(css(".toast"), "Drag Lyra, from the Pogo’s valley, onto a female")
+  expect tab.stored(:local, "dancing-ground") == json.encode(visited(sample_ground()))
+}
+
+test "a drag that can't be paid for says why" {
+  tab = open_game(visited(nearly_eaten_ground()))
+  drag(tab, [(118.0, 500.0), (280.0, 530.0)])
+  expect tab.has_text(css(".toast"), "The basket has 1, and Basalt would give back 2.")
+  expect tab.is_visible("1 berry in the basket") and tab.is_visible("Welcome Scout")
+}
+
+test "on a phone, a finger can carry a wanderer straight down, and scrolls from anywhere else" {
+  tab = open_game(visited(sample_ground()))
+  tab.resize(360, 640)
+  scale = tab.bounding_box(css("#ground")).width / 1200.0
+  top = tab.bounding_box(css("#ground")).y
+  for (x, from, to) in [(1100.0, 510.0, 670.0), (600.0, 560.0, 200.0)] {
+    tab.finger_down(css("#ground"), x * scale, from * scale)
+    tab.finger_move(css("#ground"), x * scale, to * scale)
+    tab.finger_up()
+  }
+
+  expect tab.is_visible("Welcomed instead of Hazel.") and tab.bounding_box(css("#ground")).y < top
 }

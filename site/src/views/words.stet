@@ -1,10 +1,11 @@
 // Phrases that several views use.
+import ../rules/animals { Sex }
 import ../rules/dancing { Performance }
 import ../rules/fashion { Craze }
 import ../rules/patches { Patch, flock_size }
 import ../rules/spring { Spring }
 import ../rules/steps { Surface, cost }
-import ../rules/wanderers { Pair }
+import ../rules/wanderers { Pair, welcome_price }
 
 pub fn costs_line(surface: Surface) -> Text {
   (scrape, bow, hop) = (cost(surface, :scrape), cost(surface, :bow), cost(surface, :hop))
@@ -37,6 +38,10 @@ pub fn valley_name(valley: Craze) -> Text { "{valley.label.replace("The ", "the 
 
 pub fn coming_line(pair: Pair) -> Text {
   "A pair from {valley_name(pair.valley)} will come in spring {pair.year}."
+}
+
+pub fn offer_line(pair: Pair, sex: Sex) -> Text {
+  "Drag {pair.name(sex)}, from {valley_name(pair.valley)}, onto a {sex.name} for {welcome_price} berries."
 }
 
 pub fn listed(names: [Text]) -> Text {
