@@ -20,6 +20,8 @@ main {
 h1, h2, h3, p { margin: 0; }
 small { color: var(--muted-foreground); font-size: 12px; line-height: 1.35; }
 .wanderer { color: var(--wanderer); font-weight: 600; }
+.wanderer svg { display: inline; width: 15px; height: 15px; vertical-align: -3px; }
+.welcome { font-size: 13px; }
 
 .masthead {
   display: flex;
@@ -104,6 +106,7 @@ hgroup p { color: var(--muted-foreground); }
 .notebook [role="tablist"] { flex: none; margin: 0; padding: 4px 14px 0; }
 .notebook [role="tabpanel"] { position: relative; margin: 0; padding: 0; overflow-y: auto; }
 
+.notebook .welcome { margin: 6px 14px; }
 .advice { padding: 8px 14px; color: var(--muted-foreground); font-size: 12px; }
 
 .animals { display: grid; gap: 0; margin: 0; padding: 0; list-style: none; }

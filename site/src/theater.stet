@@ -25,7 +25,7 @@ pub fn begin_spring(feeds_dancers: Bool = false) {
 
 pub fn replay(year: Int, spring: Spring) {
   hurry.stop()
-  @playing = Show(year, spring)
+  @playing = Show(year, spring, if spring.wanderer_in_wings() is some(male) { [male] } else { [] })
   @is_replay = true
   @beat = opening_beat
 }

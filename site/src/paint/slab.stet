@@ -10,7 +10,7 @@ import ../scene/scene { Heart }
 import ./marks { paint_track }
 import ./patch { surface_colors }
 import ./pen { Pen, line, oval, placed, rounded_box, shape, step_color, write }
-import ./trinkets { paint_heart }
+import ./trinkets { paint_heart, paint_wanderers_mark }
 
 pub const face_width = 900.0
 pub const face_height = 600.0
@@ -46,6 +46,7 @@ pub fn paint_face(pen: Pen, year: Int, spring: Spring) {
       oval(pen, "{surface_colors(performance.surface).1}90", 0.0, 0.0, track_radius, track_radius)
       paint_track(pen, performance.track, spiral_radius(spring.longest_track()))
       caption(pen, performance.name, spring.admirers(patch).size)
+      if spring.is_wanderer(:male, performance.name) { paint_wanderers_mark(pen, -54.0, track_radius + 20.0) }
     })
   }
 }

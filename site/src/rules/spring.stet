@@ -1,11 +1,11 @@
 // The record of one spring: who was welcomed, what each male danced, and whom each female chose.
 import json { Json }
-import ./animals { Sex, energy_per_berry, male_appetite, unfed_energy }
+import ./animals { Male, Sex, energy_per_berry, male_appetite, unfed_energy }
 import ./choosing { Program, Verdict, choose, is_her_best, is_nearest_of_her_best }
 import ./dancing { Performance }
 import ./ground { Ground, basket_size }
 import ./patches { Patch, flock_size, lookout_at, patch_count }
-import ./wanderers { Welcome, welcome_price }
+import ./wanderers { Welcome, genes_from, welcome_price }
 
 // One verdict for each female, in the order of their places.
 type Verdicts = List<Verdict> where it.size == flock_size
@@ -117,6 +117,17 @@ pub fn Spring.dancer_on(self, patch: Patch) -> read Performance { @program[Int(p
 
 pub fn Spring.welcome_of(self, sex: Sex) -> Welcome? {
   if sex == :male { @male_welcome } else { @female_welcome }
+}
+
+pub fn Spring.has_wanderers(self) -> Bool { Sex.all.any(sex => @welcome_of(sex) is not none) }
+
+pub fn Spring.is_wanderer(self, sex: Sex, name: Str) -> Bool { @welcome_of(sex)?.name == name }
+
+// The male who was welcomed, if he wasn't given a patch.
+pub fn Spring.wanderer_in_wings(self) -> Male? {
+  welcome = try @male_welcome
+  if @program.any(performance => performance.name == welcome.name) { return none }
+  Male { name: welcome.name, genes: genes_from(welcome.valley), valley: welcome.valley }
 }
 
 pub fn Spring.longest_track(self) -> Int {

@@ -89,18 +89,20 @@ fn Show.tags(self, beat: F64) -> List<Tag> {
     tags.push(Tag {
       spot: layout.tag_spot(:male(place)),
       name: performance.name,
+      is_wanderer: @spring.is_wanderer(:male, performance.name),
       energy_share,
       party: if is_chosen { patch } else { none },
     })
   }
 
   for place, verdict in @spring.verdicts {
+    (name, is_wanderer) = (verdict.name, @spring.is_wanderer(:female, verdict.name))
     tags.push(
       if @act_at(beat) == :dancing {
-        Tag { spot: layout.tag_spot(:female(place)), name: verdict.name, taste: verdict.taste }
+        Tag { spot: layout.tag_spot(:female(place)), name, is_wanderer, taste: verdict.taste }
       } else {
         spot = @judge(place, beat).spot + Point(0.0, 24.0)
-        Tag { spot, name: verdict.name, party: verdict.choice }
+        Tag { spot, name, is_wanderer, party: verdict.choice }
       }
     )
   }
@@ -111,6 +113,7 @@ fn Show.tags(self, beat: F64) -> List<Tag> {
 fn Show.dancer(self, patch: Patch, beat: F64) -> Actor {
   performance = @spring.dancer_on(patch)
   male = standing_male(Int(patch), performance.name, performance.dance, beat)
+    .marked(@spring.is_wanderer(:male, performance.name))
   if beat < 0.0 {
     return walk(male, layout.mark_spot(patch, 0.0), 1.0 - beat / opening_beat, beat)
   }
@@ -130,7 +133,8 @@ fn Show.dancer(self, patch: Patch, beat: F64) -> Actor {
 
 // The males in the wings walk off, so that no female who stands there seems to have chosen one.
 fn Show.onlooker(self, place: Place, male: Male, beat: F64) -> Actor? {
-  actor = standing_male(place, male.name, male.genes.dance, beat / 2.0)
+  actor =
+    standing_male(place, male.name, male.genes.dance, beat / 2.0).marked(male.valley is not none)
   exit = Point(
     if actor.spot.x < layout.width / 2.0 { -100.0 } else { layout.width + 100.0 },
     actor.spot.y,
@@ -145,6 +149,7 @@ fn Show.onlooker(self, place: Place, male: Male, beat: F64) -> Actor? {
 fn Show.judge(self, place: Place, beat: F64) -> Actor {
   verdict = @spring.verdicts[place]
   female = standing_female(place, verdict.name, verdict.taste, beat / 2.0)
+    .marked(@spring.is_wanderer(:female, verdict.name))
   goal = @goals[place]
   match @act_at(beat) {
     :dancing => female

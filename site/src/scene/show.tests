@@ -1,5 +1,5 @@
 import ../rules/game { Game }
-import ../rules/helpers { sample_ground, spring_of }
+import ../rules/helpers { sample_ground, spring_of, welcomed }
 import ../rules/steps { Step }
 
 fn sample_show() -> Show { Show(1, Spring.held_on(sample_ground())) }
@@ -77,4 +77,11 @@ test "the longest track fits its patch, and no two marks crowd each other" {
       expect gap.x.hypot(gap.y) > 0.18
     }
   }
+}
+
+test "the wanderers and their names are marked from the first step to the matches" {
+  show = Show(4, Spring.held_on(welcomed(sample_ground(), [:male(2), :female(5)])))
+  scene = show.scene_at(each(opening_beat, 2.0, show.closing_beat() - 2.0, show.closing_beat()))
+  expect scene.actors.filter(it => it.is_wanderer).map(it => it.name) == ["Scout", "Lyra"]
+  expect scene.tags.filter(it => it.is_wanderer).map(it => it.name) == ["Scout", "Lyra"]
 }

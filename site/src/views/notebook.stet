@@ -3,6 +3,7 @@ import widgets/tabs
 import ../theater
 import ./roster { FemaleRoster, MaleRoster }
 import ./scorecard { FemaleScores, MaleScores }
+import ./welcomes { Welcomes }
 
 table Sex | label: Str {
   males   | "Males and dances"
@@ -24,6 +25,7 @@ pub view Notebook() {
     </tabs.Tabs>
     <tabs.Panel id="flock">
       if theater.playing is some(playing) {
+        <Welcomes spring={playing.spring}/>
         if @open == :males {
           <MaleScores spring={playing.spring}/>
         } else {

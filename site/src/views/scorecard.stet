@@ -5,6 +5,7 @@ import ../rules/patches { Patch, Place, flock_size, watched_from }
 import ../rules/spring { Spring }
 import ../theater
 import ./beads { Beads, Likes }
+import ./welcomes { WanderersMark }
 import ./words { admirers_line, ending_line }
 
 pub view MaleScores(spring: Spring) {
@@ -15,6 +16,7 @@ pub view MaleScores(spring: Spring) {
         <div class="animal">
           <div class="headline">
             <h3>{performance.name}</h3>
+            if spring.is_wanderer(:male, performance.name) { <WanderersMark/> }
             <small class="post">"{patch.label} · {performance.surface.label}"</small>
           </div>
           <Beads
@@ -42,6 +44,7 @@ pub view FemaleScores(spring: Spring) {
         <div class="animal">
           <div class="headline">
             <h3>{verdict.name}</h3>
+            if spring.is_wanderer(:female, verdict.name) { <WanderersMark/> }
             <Likes taste={verdict.taste}/>
             if theater.act != :dancing {
               <p class="match">

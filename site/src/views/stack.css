@@ -32,6 +32,7 @@
 }
 
 .edge b { text-align: right; font-variant-numeric: tabular-nums; }
+.edge small { display: flex; gap: 4px; align-items: center; }
 .edge canvas { width: 100%; height: 36px; transition: translate 0.15s; }
 .edge:hover canvas { translate: 5px; }
 .edge[aria-pressed="true"] { background: light-dark(#f3e0bd, #463a2c); }

@@ -10,6 +10,7 @@ import ../rules/patches { Patch }
 import ../rules/spring { Spring }
 import ../theater
 import ./beads { Beads }
+import ./welcomes { WanderersMark, Welcomes }
 import ./words { admirers_line, ending_line }
 
 pub view Stack() {
@@ -55,8 +56,9 @@ view Slabs() {
 // A canvas is painted once, so each is keyed by its spring, which another tab's save may replace.
 view Edge(year: Int, is_open: Bool, on.pick) {
   spring = keeper.springs.get(year - 1) else return
+  label = if spring.has_wanderers() { "Slab {year}, with wanderers" } else { "Slab {year}" }
 
-  <button class="plain edge" aria-label="Slab {year}" aria-pressed={is_open} on.click={on.pick()}>
+  <button class="plain edge" aria-label={label} aria-pressed={is_open} on.click={on.pick()}>
     <b>"{year}"</b>
     <canvas
       key={spring}
@@ -67,6 +69,7 @@ view Edge(year: Int, is_open: Bool, on.pick) {
       }
     ></canvas>
     <small>
+      if spring.has_wanderers() { <WanderersMark/> }
       if history.fashions.get(year - 1) is some(some(fashion)) { "{fashion.craze.label}" }
     </small>
   </button>
@@ -94,10 +97,17 @@ view Face(year: Int, spring: Spring) {
         }
       }
     ></canvas>
+    <Welcomes spring={spring}/>
     <dl>
       for patch in Patch.all key patch {
         performance = spring.dancer_on(patch)
-        <dt>{performance.name}<small>"{patch.label}, {performance.surface.name}"</small></dt>
+        <dt>
+          <span>
+            {performance.name}
+            if spring.is_wanderer(:male, performance.name) { " " <WanderersMark/> }
+          </span>
+          <small>"{patch.label}, {performance.surface.name}"</small>
+        </dt>
         <dd>
           <Beads steps={performance.track}/>
           <small>"{ending_line(performance)} {admirers_line(spring, patch)}"</small>

@@ -1,7 +1,7 @@
 import json
-import test_tabs { BrowserTab, css }
-import ../pages { beads, hex, letter_of, open_sample, pass_a_spring }
-import ../rules/helpers { sample_game }
+import test_tabs { BrowserTab, css, wait }
+import ../pages { beads, ground_color, hex, letter_of, open_game, open_sample, pass_a_spring }
+import ../rules/helpers { sample_game, sample_ground, scrapers, visited, welcomed }
 import ../scene/layout
 
 with test_tabs
@@ -127,4 +127,43 @@ test "a slab has a heart beside each track for every female who chose it" {
   }))
 
   expect hearts == [2, 2, 2, 1, 1]
+}
+
+test "a run keeps the welcomes and makes none, and their slab and its replay name them" {
+  set_time_limit(120s)
+  tab = open_game(visited(welcomed(scrapers(), [:male(3), :female(7)])))
+  tab.click("Run 10 springs")
+  wait(1600ms)
+  tab.reload()
+  expect tab.count(css(".edge")) == 6 and tab.texts(css(".edge:has(.mark) b")) == ["4"]
+
+  lines: List<Text> = [
+    "Scout, from the Pogo’s valley, was welcomed instead of Dash.",
+    "Lyra, from the Pogo’s valley, was welcomed instead of Hazel.",
+  ]
+  tab.click("Slab 4, with wanderers")
+  expect tab.texts(css(".face .welcome")) == lines
+  expect tab.texts(css("dt > span:has(.mark)")) == ["Scout"]
+  scale = tab.bounding_box(css(".face canvas")).width / face_width
+  expect Patch.all.filter(patch => {
+    center = slab.track_center(patch)
+    (x, y) = (center.x - 54.0, center.y + 138.0)
+    hex(tab.color_at(css(".face canvas"), x * scale, y * scale)) == "#1d5fd0"
+  }) == [:west_nook]
+
+  tab.click("Watch again")
+  expect tab.texts(css(".notebook .welcome")) == lines
+  expect tab.texts(css(".headline:has(.mark) h3")) == ["Scout"]
+  tab.click("Females and tastes")
+  expect tab.texts(css(".headline:has(.mark) h3")) == ["Lyra"]
+}
+
+test "a wanderer who was left in the wings is on the slab, and stands there in its replay" {
+  tab = open_game(visited(welcomed(sample_ground(), [:male(5)])))
+  pass_a_spring(tab)
+  expect tab.texts(css(".face .welcome"))
+    == ["Scout, from the Pogo’s valley, was welcomed instead of Flint. He stayed in the wings."]
+  expect tab.texts(css(".edge:has(.mark) b")) == ["4"]
+  tab.click("Watch again")
+  expect ground_color(tab, 384.0, 235.0) == "#f4f7fc"
 }

@@ -44,6 +44,12 @@ pub fn offer_line(pair: Pair, sex: Sex) -> Text {
   "Drag {pair.name(sex)}, from {valley_name(pair.valley)}, onto a {sex.name} for {welcome_price} berries."
 }
 
+pub fn welcome_line(spring: Spring, sex: Sex) -> Text? {
+  welcome = try spring.welcome_of(sex)
+  line = "{welcome.name}, from {valley_name(welcome.valley)}, was welcomed instead of {welcome.instead_of}."
+  if sex == :male and spring.wanderer_in_wings() is not none { "{line} He stayed in the wings." } else { line }
+}
+
 pub fn listed(names: [Text]) -> Text {
   if names.size < 2 { return names.join("") }
   "{names[..names.size - 1].join(", ")} and {names[names.size - 1]}"
