@@ -168,6 +168,10 @@ hgroup p { color: var(--muted-foreground); }
   .notebook { contain: none; }
 }
 
+@container (width < 580px) {
+  .hint { top: 5px; right: 5px; max-width: 55%; padding: 2px 8px; font-size: 11px; }
+}
+
 @media (width < 600px) {
   .hint { display: none; }
 }

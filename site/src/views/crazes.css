@@ -28,7 +28,20 @@ h3 { font: 700 15px / 1.2 var(--font-heading); }
   .crazes { grid-template-columns: repeat(auto-fill, minmax(150px, 1fr)); }
 }
 
-@media (width < 600px) {
-  .almanac { top: 5px; left: 5px; padding: 2px 8px; font-size: 10px; line-height: 1.3; }
-  .year { font-size: 14px; }
+/* The plaque shrinks with the ground, so that it stays in the sky and hides no dinosaur. */
+@container (width < 780px) {
+  .almanac {
+    top: 0.5em;
+    left: 0.5em;
+    padding: 0.2em 0.8em;
+    font-size: clamp(10px, 1.9cqw, 13px);
+    line-height: 1.3;
+  }
+
+  .year { font-size: 1.4em; line-height: 1.15; }
+}
+
+@container (width < 438px) {
+  .almanac { display: grid; grid-auto-flow: column; grid-template-rows: auto auto; gap: 0 8px; }
+  .year, .excess:last-child { grid-row: span 2; align-self: center; }
 }

@@ -1,5 +1,6 @@
 .stage {
   position: relative;
+  container-type: inline-size;
   aspect-ratio: 1200 / 780;
   overflow: hidden;
   background: #8fae62;

@@ -1,11 +1,11 @@
 import json
-import test_tabs { BrowserTab, css }
+import test_tabs { BrowserTab, css, wait }
 import ../pages {
   drag, ground_color, letter_of, open_game, open_sample, order, pass_a_spring, point,
 }
 import ../rules/ground { Ground }
 import ../rules/helpers {
-  like_minded_ground, nearly_eaten_ground, sample_game, sample_ground, visited,
+  fed, like_minded_ground, nearly_eaten_ground, sample_game, sample_ground, visited,
 }
 import ../rules/spring { Spring }
 import ../scene/geometry { Point }
@@ -196,4 +196,40 @@ test "on a phone, a finger can carry a wanderer straight down, and scrolls from 
   }
 
   expect tab.is_visible("Welcomed instead of Hazel.") and tab.bounding_box(css("#ground")).y < top
+}
+
+// No dinosaur reaches above this line of the picture.
+const skyline = 140.0
+
+test "the tallest tails stay under the skyline, through every hop and bow" {
+  set_time_limit(120s)
+  var game = visited(longest_tails())
+  for place in [0, 3] { game.ground = fed(game.ground, [(:male(place), 8)]) }
+  tab = open_game(game)
+  tab.set_frame_rate(3)
+  tab.click("Let them dance")
+  for _ in 0..45 {
+    wait(333ms)
+    expect not is_crossed(tab, Point(100.0, skyline), Point(700.0, skyline))
+  }
+}
+
+test "the year's plaque stays above the skyline at any width, even with its longest words" {
+  set_time_limit(120s)
+  dance = "sbh".repeat(16)
+  var game = visited(like_minded_ground([dance, dance, dance, dance, dance]))
+  game.ground.feed_dancers()
+  game.hold_spring()
+  tab = open_game(game)
+  expect tab.texts(css(".almanac p"))[1..]
+    == ["Dances: completely out of hand", "Craze: The Cretaceous Waltz New!"]
+
+  widths = [
+    360, 390, 450, 480, 530, 580, 599, 600, 700, 795, 796, 939, 940, 1000, 1050, 1179, 1180, 1366,
+  ]
+  expect widths.filter(across => {
+    tab.resize(across, 768)
+    (plaque, picture) = (tab.bounding_box(css(".almanac")), tab.bounding_box(css("#ground")))
+    plaque.y + plaque.height - picture.y > skyline * picture.width / 1200.0
+  }) == []
 }
