@@ -14,7 +14,14 @@ import ./views/visitors { Visitors }
 
 // Nothing else writes the save, and a stack is only given up once the keeper has said yes.
 claim never uses Storage.set except [keeper.change, keeper.replace_unreadable_save]
-claim never uses keeper.change except [keeper.tend, keeper.call_valley, keeper.hold_spring, keeper.start_over]
+
+claim never uses keeper.change except [
+  keeper.tend,
+  keeper.call_valley,
+  keeper.hold_spring,
+  keeper.start_over,
+]
+
 claim before keeper.replace_unreadable_save() { dialog.confirm returned true }
 claim before keeper.start_over(_) { dialog.confirm returned true }
 

@@ -23,7 +23,7 @@ test "a new flock replaces the old one only if that's confirmed" {
   expect tab.texts(css(".year")) == ["Spring 1"]
 }
 
-test "the help gives each surface's costs" {
+test "the help gives each surface's costs, and the terms for wanderers" {
   tab = open_sample()
   tab.click("How it works")
   expect tab.texts(css(".help li")) == [
@@ -32,6 +32,8 @@ test "the help gives each surface's costs" {
     "On clay, a scrape costs 3, a bow 1 and a hop 2.",
     "On moss, a scrape costs 2, a bow 3 and a hop 1.",
   ]
+  expect tab.has_text(css(".help"), "free, and takes 3 springs")
+  expect tab.has_text(css(".help"), "welcome one for 4 berries")
   tab.click("Back to the ground")
   expect tab.count(css(".help")) == 0
 }

@@ -3,6 +3,7 @@ import widgets/dialog
 import ../rules/animals { energy_per_berry, unfed_energy }
 import ../rules/ground { basket_size }
 import ../rules/steps { Step, Surface }
+import ../rules/wanderers { journey, welcome_price }
 import ./beads { Beads }
 import ./words { costs_line }
 
@@ -37,6 +38,18 @@ pub view Help(on.close) {
     <p>
       "You have {basket_size} berries each spring, and you say who dances where, and on what. "
       "Point at a female to see whom she’ll watch, and which steps she’ll like."
+    </p>
+    <h3>"Wanderers bring new blood"</h3>
+    <p>
+      "After the first spring, a white pair in blue scarves wait at the edge of the ground. "
+      "They come from the valley of one craze, and both carry its dance and like its phrases. "
+      "Luck picks the valley, unless you call one from the field guide. That’s free, and takes "
+      "{journey} springs. A run of springs stops when they arrive."
+    </p>
+    <p>
+      "To welcome one for {welcome_price} berries, drag it onto an animal of its own sex, or use its "
+      "button under the ground. That animal steps aside, gives back its meal and has no chicks. "
+      "Until the dancing, you can send the wanderer back, and have its price and its meal again."
     </p>
     <footer><button class="primary" on.click={on.close()}>"Back to the ground"</button></footer>
   </dialog.Dialog>
