@@ -22,6 +22,8 @@ li {
 
 h3 { font: 700 15px / 1.2 var(--font-heading); }
 .seen { border: 2px solid #d9a326; background: var(--paper); }
+button { border: 1px solid light-dark(#cdbd9f, #4a4036); background: var(--paper); }
+button:hover { border-color: var(--wanderer); }
 .called { background: var(--wanderer); color: var(--paper); }
 
 @media (width < 1180px) {

@@ -50,5 +50,5 @@ dt small { font-family: var(--font-sans); font-weight: 400; }
 @media (width < 940px) {
   .quarry { grid-template-columns: minmax(0, 1fr); }
   .pile { max-height: 340px; padding: 8px 4px; contain: none; }
-  .edge { grid-template-columns: 26px minmax(0, 1fr) 86px; }
+  .edge { grid-template-columns: 26px minmax(0, 1fr) 106px; }
 }

@@ -1,7 +1,9 @@
 import json
 import test_tabs { BrowserTab, css, wait }
 import ../pages { beads, ground_color, hex, letter_of, open_game, open_sample, pass_a_spring }
-import ../rules/helpers { sample_game, sample_ground, scrapers, visited, welcomed }
+import ../rules/helpers {
+  like_minded_ground, sample_game, sample_ground, scrapers, visited, welcomed,
+}
 import ../scene/layout
 
 with test_tabs
@@ -166,4 +168,16 @@ test "a wanderer who was left in the wings is on the slab, and stands there in i
   expect tab.texts(css(".edge:has(.mark) b")) == ["4"]
   tab.click("Watch again")
   expect ground_color(tab, 384.0, 235.0) == "#f4f7fc"
+}
+
+test "on a phone, a slab's edge has room for the wanderers' mark and the longest craze" {
+  dance = "sbh".repeat(4)
+  var game =
+    visited(welcomed(like_minded_ground([dance, dance, dance, dance, dance]), [:female(0)]))
+  game.ground.feed_dancers()
+  game.hold_spring()
+  tab = open_game(game)
+  tab.resize(360, 800)
+  label = css(".edge small:has(.mark)")
+  expect tab.texts(label) == ["The Cretaceous Waltz"] and tab.bounding_box(label).height <= 36.0
 }

@@ -39,8 +39,9 @@ pub view Visitors() {
 
 fn headline() -> Text {
   pair = keeper.pair else return "The first wanderers will come next spring"
-  if theater.playing is not none { return "Wanderers are waiting for spring {pair.year}" }
-  "{pair.name(:male)} and {pair.name(:female)}, from {valley_name(pair.valley)}"
+  home = valley_name(pair.valley)
+  if theater.playing is not none { return "Spring {pair.year}’s wanderers come from {home}" }
+  "{pair.name(:male)} and {pair.name(:female)}, from {home}"
 }
 
 view Offer(sex: Sex, name: Str) {

@@ -23,6 +23,7 @@ test "a run stops for a called pair, whom a new call and a reload don't change" 
   expect coming(tab) == "A pair from the Pogo’s valley will come in spring 4."
   expect run_until_it_stops(tab) == "3"
   expect tab.has_text(css(".controls"), "The pair from the Pogo’s valley has come for spring 4.")
+  expect tab.is_visible("Spring 4’s wanderers come from the Pogo’s valley")
   tab.click("Hatch the eggs")
   expect tab.texts(css(".year")) == ["Spring 4"] and coming(tab) == no_call
   expect beads(tab, ".visitors") == ["HHHHHH", "HHH", "HHH"]
