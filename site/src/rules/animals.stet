@@ -62,7 +62,7 @@ const female_names: List<Text> = """
   .map(word => word.utf8_lossy())
 
 // No chick is given one of these. They're short, to leave room on a tag for a wanderer's mark.
-pub table wanderer_names(sex: Sex) -> List<Text> {
+table wanderer_names(sex: Sex) -> List<Text> {
   :male   => ["Drift", "Rove", "Trek", "Scout", "Stray", "Gust", "Jaunt"]
   :female => ["Wren", "Tern", "Gale", "Skye", "Vela", "Isla", "Lyra", "Echo", "Swift"]
 }
@@ -83,8 +83,11 @@ pub proof fn names_differ(year: Year) {
     }
   }
 
-  claim every place: Place { not wanderer_names(:male).has(male_name(year, place)) }
-  claim every place: Place { not wanderer_names(:female).has(female_name(year, place)) }
+  claim every place: Place {
+    every sex: Sex {
+      male_name(year, place) != wanderer_name(year, sex) and female_name(year, place) != wanderer_name(year, sex)
+    }
+  }
 }
 
 fn name_from(names: [Text], year: Year, place: Place) -> Text {

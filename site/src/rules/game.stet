@@ -79,8 +79,11 @@ pub fn Game.hold_spring(edit self) {
   claim is_offspring(@ground, old @ground, @springs[old @springs.size])
   claim @ground.berries_left() == basket_size and @ground.surfaces == old @ground.surfaces
 
-  // Every chick is flock-born, even a wanderer's.
+  // Every chick is flock-born, even a wanderer's, and none shares a name with the new pair.
   claim every sex: Sex { not @ground.has_welcomed(sex) }
+  claim @pair() is some(pair) and every sex: Sex {
+    not @ground.has_named(:male, pair.name(sex)) and not @ground.has_named(:female, pair.name(sex))
+  }
 
   // A call stands until its pair's spring, and is then over.
   claim if old @call is some(coming) and coming.year == @year() {

@@ -1,8 +1,6 @@
 // The ground before the dancing starts, and all that its keeper may do to it.
 import json { Json }
-import ./animals {
-  Female, Male, Sex, Who, energy_per_berry, female_appetite, male_appetite, wanderer_names,
-}
+import ./animals { Female, Male, Sex, Who, energy_per_berry, female_appetite, male_appetite }
 import ./dancing { Performance, perform }
 import ./patches { Patch, Place, flock_size, patch_count }
 import ./steps { Surface, effort }
@@ -26,25 +24,15 @@ pub type Ground {
   claim eaten(@males, @females) + paid(@males, @females) <= basket_size
   // The lists, the slabs and a chick's parentage all tell the animals of a sex apart by name.
   claim have_own_names(@males, @females)
-  claim every male in @males {
-    male.valley is not none or not wanderer_names(:male).has(male.name)
-  }
-  claim every female in @females {
-    female.valley is not none or not wanderer_names(:female).has(female.name)
-  }
   // Somebody has stepped aside for each wanderer, and is unfed, flock-born and out of the flock.
   claim @males.count(it => it.valley is not none) == if @male_aside is none { 0 } else { 1 }
   claim @females.count(it => it.valley is not none) == if @female_aside is none { 0 } else { 1 }
   claim if @male_aside is some(aside) {
-    aside.berries == 0
-      and aside.valley is none
-      and not wanderer_names(:male).has(aside.name)
-      and every male in @males { male.name != aside.name }
+    aside.berries == 0 and aside.valley is none and every male in @males { male.name != aside.name }
   }
   claim if @female_aside is some(aside) {
     aside.berries == 0
       and aside.valley is none
-      and not wanderer_names(:female).has(aside.name)
       and every female in @females { female.name != aside.name }
   }
 
@@ -75,8 +63,8 @@ fn have_own_names(males: Males, females: Females) -> Bool {
 pub fn Ground.new(take males: Males, take females: Females, take surfaces: Surfaces) -> Ground {
   require eaten(males, females) <= basket_size
   require have_own_names(males, females)
-  require males.all(it => it.valley is none and not wanderer_names(:male).has(it.name))
-  require females.all(it => it.valley is none and not wanderer_names(:female).has(it.name))
+  require males.all(it => it.valley is none)
+  require females.all(it => it.valley is none)
 
   Ground { males, females, surfaces }
 }
@@ -268,14 +256,8 @@ pub fn Ground.has_welcomed(self, sex: Sex) -> Bool {
   if sex == :male { @male_aside is not none } else { @female_aside is not none }
 }
 
-pub proof fn wanderers_have_own_names(ground: Ground, pair: Pair) {
-  claim every male in ground.males { male.valley is not none or male.name != pair.name(:male) }
-  claim every female in ground.females {
-    female.valley is not none or female.name != pair.name(:female)
-  }
-
-  claim ground.male_aside?.name != pair.name(:male)
-  claim ground.female_aside?.name != pair.name(:female)
+pub fn Ground.has_named(self, sex: Sex, name: Str) -> Bool {
+  if sex == :male { @males.any(it => it.name == name) } else { @females.any(it => it.name == name) }
 }
 
 pub type Refusal = already_welcomed | too_few_berries
@@ -283,15 +265,18 @@ pub type Refusal = already_welcomed | too_few_berries
 // The wanderer of this animal's sex takes its place.
 pub fn Ground.welcome(edit self, pair: Pair, who: Who) -> Refusal? {
   spec purse = old @berries_left() + old @berries_of(who)
-  claim (result == :already_welcomed) == old @has_welcomed(who.sex())
-  claim (result is none) == (purse >= 4 and not old @has_welcomed(who.sex()))
+  spec is_in_flock = old @has_welcomed(who.sex()) or old @has_named(who.sex(), pair.name(who.sex()))
+  claim (result == :already_welcomed) == is_in_flock
+  claim (result is none) == (purse >= 4 and not is_in_flock)
   claim if result is none {
     @berries_left() == purse - 4 and @berries_of(who) == 0 and is_welcome(old self, self, pair, who)
   } else {
     identical(self, old self)
   }
 
-  if @has_welcomed(who.sex()) { return Refusal.already_welcomed }
+  // If an older build has saved the game since a welcome, only the name tells of it.
+  sex = who.sex()
+  if @has_welcomed(sex) or @has_named(sex, pair.name(sex)) { return Refusal.already_welcomed }
   if @berries_left() + @berries_of(who) < welcome_price { return Refusal.too_few_berries }
   match who {
     :male(place) => {

@@ -76,8 +76,6 @@ test "a saved ground is refused if its welcomes weren't paid for, or couldn't be
     (`,"valley":"pogo"`, ""),
     ("Ash", "Dash"),
     ("Alder", "Elm"),
-    ("Ash", "Drift"),
-    ("Elm", "Wren"),
   )
   expect json.try_decode<Ground>(json.encode(ground).replace(truth, forgery)) is none
 }

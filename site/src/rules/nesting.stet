@@ -1,6 +1,6 @@
 // Turns one spring's matches into the next spring's flock.
 import random { Rng }
-import ./animals { Female, Male, Parents, Sex, Year, female_name, male_name }
+import ./animals { Female, Male, Parents, Sex, Year, female_name, male_name, wanderer_name }
 import ./choosing { score }
 import ./ground { Females, Ground, Males, basket_size }
 import ./heredity {
@@ -9,7 +9,6 @@ import ./heredity {
 import ./patches { Place, flock_size, patch_count }
 import ./spring { Spring, is_record_of }
 import ./steps { Surface }
-import ./wanderers { Pair }
 
 pub fn first_flock(edit rng: Rng) -> Ground {
   males = List.filled_by(flock_size, place => Male {
@@ -111,6 +110,10 @@ pub fn next_flock(ground: Ground, spring: Spring, year: Year, edit rng: Rng) -> 
   claim is_offspring(result, ground, spring)
   claim result.berries_left() == basket_size and result.surfaces == ground.surfaces
   claim every sex: Sex { not result.has_welcomed(sex) }
+  claim every sex: Sex {
+    not result.has_named(:male, wanderer_name(year, sex))
+      and not result.has_named(:female, wanderer_name(year, sex))
+  }
 
   var nests = mothers(spring).map(place => Nest {
     mother: ground.females[place],
@@ -196,12 +199,17 @@ pub proof fn every_chick_comes_of_a_match(flock: Ground, ground: Ground, spring:
   claim every daughter in flock.females { were_matched(daughter.parents, spring) }
 }
 
-// Whoever stepped aside or was left waiting doesn't dance, choose or have a chick.
-pub proof fn outsiders_take_no_part(flock: Ground, ground: Ground, spring: Spring, pair: Pair) {
+// Whoever stepped aside, or isn't in the flock at all, doesn't dance, choose or have a chick.
+pub proof fn outsiders_take_no_part(
+  flock: Ground,
+  ground: Ground,
+  spring: Spring,
+  him: Text,
+  her: Text,
+) {
   require is_record_of(spring, ground) and is_offspring(flock, ground, spring)
-
-  spec him = if ground.male_aside is some(aside) { aside.name } else { pair.name(:male) }
-  spec her = if ground.female_aside is some(aside) { aside.name } else { pair.name(:female) }
+  require ground.male_aside?.name == him or not ground.has_named(:male, him)
+  require ground.female_aside?.name == her or not ground.has_named(:female, her)
   claim every performance in spring.program { performance.name != him }
   claim every verdict in spring.verdicts { verdict.name != her }
   claim every son in flock.males { son.parents?.father != him and son.parents?.mother != her }

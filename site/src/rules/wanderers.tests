@@ -139,3 +139,13 @@ test "the genes of those who stepped aside make no difference to the next flock"
   expect after_spring_on(welcomed(Ground(males, females, plain.surfaces), [:male(0), :female(0)]))
     == after_spring_on(welcomed(plain, [:male(0), :female(0)]))
 }
+
+// A tab that's still running an older build drops the fields that it doesn't know.
+test "a save that has lost its welcome still opens, and its wanderer isn't welcomed twice" {
+  save = json.encode(visited(welcomed(sample_ground(), [:male(0)])))
+  var game = json.decode<Game>(save.replace(`,"valley":"pogo"`, "").replace("male_aside", "lost"))
+  expect game.ground.welcome(Pair { valley: :pogo, year: 4 }, :male(each(0, 1)))
+    == :already_welcomed
+  game.hold_spring()
+  expect game.year() == 5
+}
