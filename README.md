@@ -18,10 +18,12 @@ It's a web page written in Stet, whose pages are experimental. It has been tried
 2. **Set the stage.** Drag five of the eight males onto the patches, and click a patch to lay sand,
    clay or moss, each of which makes one step easier and another harder. Point at a female to see
    whom she'll watch. The lists beside the ground let you feed and stage by keyboard too.
-3. **Let them dance.** The females choose, and their eggs hatch into next spring's flock. Each walks
+3. **Bring in new blood,** if you like. Drag a white wanderer from the edge onto the animal that it's
+   to replace, or use its button under the ground. Call a valley from the field guide.
+4. **Let them dance.** The females choose, and their eggs hatch into next spring's flock. Each walks
    to her mate, with her nests at her feet and her name in the same color as his. Or run ten springs
    at once.
-4. **Dig through the stack.** Each year's ground becomes a slab that you can open and watch again.
+5. **Dig through the stack.** Each year's ground becomes a slab that you can open and watch again.
    The field guide has 14 crazes to coax out of the flock.
 
 The game is saved in the browser. If its storage is full, the page says so and plays on unsaved.
@@ -108,22 +110,38 @@ These are proved for every flock. The claims are in site/src/rules, unless it sa
 - **"Feed the dancers" lets every dancer finish,** unless he's full or the basket is empty. It feeds
   nobody else, takes nothing back and gives no dancer more than he needs. None whom it feeds ends up
   more than a berry ahead of one who's still short.
-- **No two males of a flock share a name,** and nor do two females.
+- **Berries eaten, paid for welcomes and left total 20,** and none is negative.
+- **A welcome changes only its own place.** It's refused, with nothing changed, just when the basket
+  and that meal come to less than 4, or the wanderer is already in the flock. Sending one back
+  returns its 4 berries and its meal, and puts whoever stepped aside where it stood, unfed. No other
+  chore changes who stepped aside.
+- **Only the flock takes part.** Whoever stepped aside, or isn't in it, doesn't dance, choose or have
+  a chick. A spring's record has just the welcomes that stood, and every chick is flock-born.
+- **A pair waits in every spring but the first,** and no chore or call changes it. A valley's dance is
+  its figure repeated to six steps, and its phrases are steps 1 to 3 and 2 to 4.
+- **A call brings its pair three springs on,** and is then over. Calling another valley starts the
+  wait again, and calling or canceling changes nothing but the call. Telling which spring the page
+  is showing is only tested.
+- **No two males of a flock share a name,** and nor do two females. No chick shares one with the
+  pair that's waiting when it hatches.
 - **Every game that this build saves reads back as the same game.** That's proved of its JSON text.
 - **Only two functions write the save** (site/src/app.stet). One makes the moves, and one replaces
   an unreadable save. That one, and starting over, are only called after a yes in a dialog. A chore
-  is given only the ground, so only holding a spring and starting over can reach the stack.
+  is given only the ground, and a call leaves the stack alone, so only holding a spring and starting
+  over can change it.
 - **Holding a spring and finding the admirers' spots can't panic** (the latter in site/src/scene).
 
 The proofs take some of Stet's library on trust, along with its experimental model of a page.
 
 These are checked whenever a save is read, and one that breaks any is refused.
 
-- The flock, its dances, its phrases and its meals are of the allowed sizes, and fit the basket. No
-  two of its males share a name, and nor do two of its females.
+- The flock, its dances, its phrases and its meals are of the allowed sizes, and its meals and
+  welcomes fit the basket. No two of its males share a name, and nor do two of its females.
+- Somebody has stepped aside for each wanderer, and a call is due within three springs.
 - On each slab, a male had the energy of some meal, and his track is as much of his dance as that
   paid for. A female stood at her own lookout, and chose one of the best that she could see from it.
-  The dancers and the females ate no more than one basket between them.
+  The dancers' meals, the females' and the welcomes came to no more than one basket. A slab doesn't
+  keep what the males in the wings ate.
 
 Reading doesn't check how a slab's ties went, that one year's flock descends from the last, or that
 a slab's names differ. Early saves broke ties another way, and a slab doesn't keep the genes that
@@ -142,6 +160,11 @@ These are only tested.
   unreadable save alone.
 - That a move, or a yes to starting over, changes only the flock that was showing.
 - That the three whom a female watches are listed nearest first.
+- That a game with no welcome plays out as it did before wanderers came. Its save is compared, by
+  checksum, with that of the last build without them.
+- That luck brings each valley about as often, and that a run stops for a called pair.
+- That wanderers are marked on the ground, in the lists, in the stack and in a replay.
+- That neither the waiting pair nor the year's plaque hides a dinosaur or a name.
 - Naming the craze.
 - That each control does the right chore, and the pointer, the keys, two tabs and narrow screens.
 
@@ -159,6 +182,15 @@ A test runs a spring with the sound on, but nothing checks how it sounds.
 - A male's energy has run out when he can't pay for his next step, even if a little is left.
 - Both sexes carry a dance and a taste, which lets the two spread together.
 - A dance has 2 to 48 steps, and a phrase 2 or 3. A male eats up to 8 berries, and a female 3.
+- A call that's made while a spring is being danced, or before its eggs hatch, counts from that
+  spring. One that's made during a replay counts from the flock's own spring.
+- A run that stops for a called pair stays on the last matches, as any run does, and says who has
+  come. A run that's started in their spring holds it, and goes on.
+- A male wanderer who's dropped on a patch replaces its dancer.
+- Wanderers have names of their own, which are given out in turn.
+- A slab doesn't keep the wings, so a replay shows a wanderer who stayed there in their first place.
+- A tab that's still running a build from before wanderers drops the call and every record of a
+  welcome when it saves. The game still opens, but a welcomed wanderer can't then be sent back.
 
 ## The code
 
@@ -167,16 +199,16 @@ has the markup. The state is beside app.stet: keeper.stet has the save, theater.
 that's playing, and hand.stet the pointer.
 
 A saved spring is checked against the rules as it's read. So a change to the steps' costs, the
-scoring, the lookouts, a berry's energy or the basket could make old saves unreadable, unless it
-comes with a migration. Earlier builds wrote the two saves in site/src, so don't remake
-them.
+scoring, the lookouts, a berry's energy, a welcome's price, a call's wait or the basket could make
+old saves unreadable, unless it comes with a migration. Earlier builds wrote the two saves in
+site/src, so don't remake them.
 
 The rule for ties binds only new springs: a saved one keeps its matches, however its ties went.
 
-The page uses Stet's look, icons, dialog, tabs and extra/sortable. It leaves these parts:
+The page uses Stet's look, icons, dialog, menus, tabs, toasts and extra/sortable. It leaves these parts:
 
 - extra/data_table, since there's no table. The order of the males is the staging, and isn't a sort.
 - extra/sortable's dragging, on the canvas, where one press may turn out to feed, resurface or carry.
 - Tooltips, since the things to point at are on a canvas and aren't elements.
 - extra/zoomable, since dragging on the ground moves a male, and a slab is magnified to fit.
-- Toasts and shortcuts, since news has a fixed place, and one button steps through a whole spring.
+- Shortcuts, which the owner doesn't want.
