@@ -54,7 +54,8 @@ pub fn release(event: PointerEvent) {
   if ended.pointer_id != event.id { return }
   if not ended.has_moved {
     tap(ended.target)
-  } else if @carried is some(role) and landing_at(point_of(event), keeper.ground, role.sex()) is some(to) {
+  } else if @carried is some(role)
+      and landing_at(point_of(event), keeper.ground, role.sex()) is some(to) {
     if role is :member(:male(from)) { keeper.swap_males(from, to) }
     if role is :waiting(sex) { welcome(Who(sex, to)) }
   }
@@ -98,8 +99,7 @@ pub fn welcome(instead_of: Who) {
   (left, meal) = (keeper.ground.berries_left(), keeper.ground.berries_of(instead_of))
   name = keeper.ground.name_of(instead_of)
   reason = match refusal {
-    :too_few_berries =>
-      "A welcome costs {welcome_price} berries. The basket has {left}, and {name} would give back {meal}."
+    :too_few_berries => "A welcome costs {welcome_price} berries. The basket has {left}, and {name} would give back {meal}."
     :already_welcomed => "Another tab has already welcomed that wanderer."
   }
 

@@ -69,7 +69,9 @@ fn body(pen: Pen, coat: Coat, actor: Actor) {
   placed(pen, 17.0, -9.0, turn: pose.nod, () => {
     shape(pen, coat.back, "M-11 -6 C2 -12 -2 -26 4 -40 L19 -34 C13 -24 18 -6 10 8 z")
     shape(pen, coat.belly, "M19 -34 C13 -24 18 -6 10.5 8 L5 4 C12 -8 8 -24 13 -34 z")
-    if actor.is_wanderer { line(pen, wanderer_blue, 7.0, "M14 -15 L0 -19 l-17 -5 M0 -19 l-14 5") }
+    if actor.is_wanderer {
+      line(pen, wanderer_blue, 7.0, "M14 -15 L0 -19 l-17 -5 M0 -19 l-14 5")
+    }
 
     // Like a bird's, the head stays nearly level while the body tips.
     placed(pen, 12.0, -39.0, turn: -0.62 * (pose.nod + pose.lean), () => head(pen, coat, pose))

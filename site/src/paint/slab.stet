@@ -46,7 +46,9 @@ pub fn paint_face(pen: Pen, year: Int, spring: Spring) {
       oval(pen, "{surface_colors(performance.surface).1}90", 0.0, 0.0, track_radius, track_radius)
       paint_track(pen, performance.track, spiral_radius(spring.longest_track()))
       caption(pen, performance.name, spring.admirers(patch).size)
-      if spring.is_wanderer(:male, performance.name) { paint_wanderers_mark(pen, -54.0, track_radius + 20.0) }
+      if spring.is_wanderer(:male, performance.name) {
+        paint_wanderers_mark(pen, -54.0, track_radius + 20.0)
+      }
     })
   }
 }

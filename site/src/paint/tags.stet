@@ -36,7 +36,10 @@ pub fn paint_tag(pen: Pen, tag: Tag) {
     }
 
     if tag.taste is some(taste) { paint_taste(pen, taste) }
-    if not tag.dance.is_empty() { paint_phrase(pen, tag.dance, -F64(tag.dance.size) * bead_width / 2.0) }
+    if not tag.dance.is_empty() {
+      paint_phrase(pen, tag.dance, -F64(tag.dance.size) * bead_width / 2.0)
+    }
+
     if tag.energy_share is some(share) {
       line(pen, "#231a22c8", 9.0, "M-36 20 h72")
       if share > 0.0 { line(pen, "#c6f07a", 5.0, "M-36 20 h{72.0 * share}") }

@@ -17,7 +17,12 @@ pub fn paint_heart(pen: Pen, heart: Heart) {
 // The compass star that goes before a wanderer's name.
 pub fn paint_wanderers_mark(pen: Pen, x: F64, y: F64) {
   oval(pen, wanderer_white, x, y, 11.0, 11.0)
-  placed(pen, x, y, () => shape(pen, wanderer_blue, "M0 -10 L3 -3 10 0 3 3 0 10 -3 3 -10 0 -3 -3 z"))
+  placed(
+    pen,
+    x,
+    y,
+    () => shape(pen, wanderer_blue, "M0 -10 L3 -3 10 0 3 3 0 10 -3 3 -10 0 -3 -3 z"),
+  )
 }
 
 pub fn paint_nest(pen: Pen, spot: Point) {

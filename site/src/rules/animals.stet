@@ -27,7 +27,13 @@ pub data Male {
   valley: Craze? = none,
 }
 
-pub data Female { name: Text, genes: Genes, parents: Parents? = none, berries: FemaleMeal = 0, valley: Craze? = none }
+pub data Female {
+  name: Text,
+  genes: Genes,
+  parents: Parents? = none,
+  berries: FemaleMeal = 0,
+  valley: Craze? = none,
+}
 
 pub Male is Json
 pub Female is Json
@@ -41,7 +47,9 @@ pub fn Who.new(sex: Sex, place: Place) -> Who {
   if sex == :male { :male(place) } else { :female(place) }
 }
 
-pub fn Who.sex(self) -> Sex { if self is :male(_) { :male } else { :female } }
+pub fn Who.sex(self) -> Sex {
+  if self is :male(_) { :male } else { :female }
+}
 
 pub fn Male.energy(self) -> Int { unfed_energy + energy_per_berry * @berries }
 
@@ -85,7 +93,8 @@ pub proof fn names_differ(year: Year) {
 
   claim every place: Place {
     every sex: Sex {
-      male_name(year, place) != wanderer_name(year, sex) and female_name(year, place) != wanderer_name(year, sex)
+      male_name(year, place) != wanderer_name(year, sex)
+        and female_name(year, place) != wanderer_name(year, sex)
     }
   }
 }

@@ -47,7 +47,11 @@ pub fn offer_line(pair: Pair, sex: Sex) -> Text {
 pub fn welcome_line(spring: Spring, sex: Sex) -> Text? {
   welcome = try spring.welcome_of(sex)
   line = "{welcome.name}, from {valley_name(welcome.valley)}, was welcomed instead of {welcome.instead_of}."
-  if sex == :male and spring.wanderer_in_wings() is not none { "{line} He stayed in the wings." } else { line }
+  if sex == :male and spring.wanderer_in_wings() is not none {
+    "{line} He stayed in the wings."
+  } else {
+    line
+  }
 }
 
 pub fn listed(names: [Text]) -> Text {
