@@ -18,8 +18,8 @@ It's a web page written in Stet, whose pages are experimental. It has been tried
 2. **Set the stage.** Drag five of the eight males onto the patches, and click a patch to lay sand,
    clay or moss, each of which makes one step easier and another harder. Point at a female to see
    whom she'll watch. The lists beside the ground let you feed and stage by keyboard too.
-3. **Bring in new blood,** if you like. Drag a white wanderer from the edge onto the animal that it's
-   to replace, or use its button under the ground. Call a valley from the field guide.
+3. **Bring in new blood,** if you like. Drag a white wanderer from the edge onto the animal that
+   it's to replace, or use its button under the ground. Call a valley from the field guide.
 4. **Let them dance.** The females choose, and their eggs hatch into next spring's flock. Each walks
    to her mate, with her nests at her feet and her name in the same color as his. Or run ten springs
    at once.
@@ -46,10 +46,10 @@ shows the new flock. "New flock" asks again if the game moved on while its quest
   animal of the same sex steps aside and gives back its meal, and the wanderer takes its place,
   unfed. If the basket and that meal come to less than 4, nothing changes, and the page says why. A
   welcomed wanderer follows every rule of the flock, and its chicks are flock-born.
-- **Sending back.** Until the dancing, a wanderer can go back to the edge. Its 4 berries and its meal
-  return to the basket, and whoever stepped aside returns, unfed, to wherever it now stands.
-- **The record.** A slab says who was welcomed, from which valley and instead of whom. The stack, the
-  slab and its replay mark them.
+- **Sending back.** Until the dancing, a wanderer can go back to the edge. Its 4 berries and its
+  meal return to the basket, and whoever stepped aside returns, unfed, to wherever it now stands.
+- **The record.** A slab says who was welcomed, from which valley and instead of whom. The stack,
+  the slab and its replay mark them.
 - **"Run 10 springs"** keeps the welcomes and the call, and makes none. It stops early when a called
   pair arrives, before their spring is held.
 - **Saves.** Calls and welcomes are saved like any other move, and "New flock" clears them. A save
@@ -60,7 +60,8 @@ These must always hold.
 - Berries eaten, berries paid for welcomes and berries left total 20, and none is negative.
 - Only the eight males and eight females in the flock when the dancing starts can dance, choose or
   be parents. Whoever stepped aside or was left waiting passes nothing on.
-- If nobody is welcomed, a game has the flocks, tracks and matches that it had before wanderers came.
+- If nobody is welcomed, a game has the flocks, tracks and matches that it had before wanderers
+  came.
 
 ## Limits
 
@@ -115,10 +116,10 @@ These are proved for every flock. The claims are in site/src/rules, unless it sa
   and that meal come to less than 4, or the wanderer is already in the flock. Sending one back
   returns its 4 berries and its meal, and puts whoever stepped aside where it stood, unfed. No other
   chore changes who stepped aside.
-- **Only the flock takes part.** Whoever stepped aside, or isn't in it, doesn't dance, choose or have
-  a chick. A spring's record has just the welcomes that stood, and every chick is flock-born.
-- **A pair waits in every spring but the first,** and no chore or call changes it. A valley's dance is
-  its figure repeated to six steps, and its phrases are steps 1 to 3 and 2 to 4.
+- **Only the flock takes part.** Whoever stepped aside, or isn't in it, doesn't dance, choose or
+  have a chick. A spring's record has just the welcomes that stood, and every chick is flock-born.
+- **A pair waits in every spring but the first,** and no chore or call changes it. A valley's dance
+  is its figure repeated to six steps, and its phrases are steps 1 to 3 and 2 to 4.
 - **A call brings its pair three springs on,** and is then over. Calling another valley starts the
   wait again, and calling or canceling changes nothing but the call. Telling which spring the page
   is showing is only tested.
@@ -205,7 +206,8 @@ site/src, so don't remake them.
 
 The rule for ties binds only new springs: a saved one keeps its matches, however its ties went.
 
-The page uses Stet's look, icons, dialog, menus, tabs, toasts and extra/sortable. It leaves these parts:
+The page uses Stet's look, icons, dialog, menus, tabs, toasts and extra/sortable. It leaves these
+parts:
 
 - extra/data_table, since there's no table. The order of the males is the staging, and isn't a sort.
 - extra/sortable's dragging, on the canvas, where one press may turn out to feed, resurface or carry.
