@@ -21,8 +21,8 @@ It's a web page written in Stet, whose pages are experimental. It has been tried
 3. **Bring in new blood,** if you like. Drag a white wanderer from the edge onto the animal that
    it's to replace, or use its button under the ground. Call a valley from the field guide.
 4. **Let them dance.** The females choose, and their eggs hatch into next spring's flock. Each walks
-   to her mate, with her nests at her feet and her name in the same color as his. Or run ten springs
-   at once.
+   to her mate, with her nests at her feet and her name in the same color as his, and the favorite
+   gives an encore. Or run ten springs at once.
 5. **Dig through the stack.** Each year's ground becomes a slab that you can open and watch again.
    The field guide has 14 crazes to coax out of the flock.
 
@@ -62,6 +62,25 @@ These must always hold.
   be parents. Whoever stepped aside or was left waiting passes nothing on.
 - If nobody is welcomed, a game has the flocks, tracks and matches that it had before wanderers
   came.
+
+## The encore
+
+- **Who gives one.** Once the females have gathered, the male whom most of them chose dances the
+  first three steps of his dance again, or both if it has only two. Males who tie each give their
+  own, at the same time. A wanderer can be the favorite.
+- **It takes energy,** like any other steps, out of what his dance left him. He stops at the first
+  step that he can't pay for, and gives none if he ran out during the dance. "Feed the dancers" and
+  "Run 10 springs" feed a male for his dance alone, so a whole encore may take another berry.
+- **The record.** Its marks go on from his last, on the ground and on the slab's face and edge. It
+  has its own line beside the ground and under the slab, and "Watch again" shows it. A spring is the
+  same whether it's watched, skipped or run.
+- **It isn't judged.** It earns no points, and the slab's count of steps and its craze leave it out.
+
+These must always hold.
+
+- An encore changes no score, match, nest, chick or craze. The same game and chores give the flocks
+  and matches that they gave before there were encores.
+- A spring that's already in the stack never changes, so one from before encores has none.
 
 ## Limits
 
