@@ -1,7 +1,7 @@
 import json
 import test_tabs { BrowserTab, css, wait }
 import ./pages { open_game, open_sample, pass_a_spring }
-import ./rules/helpers { checksum, sample_game, sample_ground, visited, welcomed }
+import ./rules/helpers { checksum, sample_game, sample_ground, visited, welcomed, without_encores }
 import ./scene/layout
 
 with test_tabs
@@ -247,8 +247,9 @@ test "a save of 40 springs from before wanderers opens with a pair, and plays on
     game.hold_spring()
   }
 
-  expect checksum(json.encode(game)) == "0bcfee006df5ac69"
-  tab = open_game(game)
+  save = without_encores(json.encode(game))
+  expect checksum(save) == "0bcfee006df5ac69"
+  tab = open_game(json.decode<Game>(save))
   expect tab.texts(css(".face h3")) == ["Slab 40"] and tab.count(css("#stack .wanderer")) == 0
   for label in ["Call the Pogo’s valley", "Welcome Gust"] { tab.click(label) }
   tab.click("Instead of {game.ground.males[0].name} · The Mound")
@@ -258,5 +259,6 @@ test "a save of 40 springs from before wanderers opens with a pair, and plays on
   wait(4500ms)
   tab.click("Stop here")
   expect tab.texts(css(".face h3")) == ["Slab 50"]
-  expect checksum(tab.stored(:local, "dancing-ground") else "") == "28b30486e665e64b"
+  expect checksum(without_encores(tab.stored(:local, "dancing-ground") else ""))
+    == "28b30486e665e64b"
 }

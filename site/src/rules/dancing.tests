@@ -20,3 +20,18 @@ test "the surface decides how far the same energy goes" {
 }
 
 expect perform("Ash", spell("sb"), 0, :earth).track.is_empty()
+
+test "an encore goes as far as the energy that the dance left, and no further than three steps" {
+  expect [8, 9, 10, 13, 14, 74].map(
+    energy => perform("Ash", spell("bhsh"), energy, :earth).with_encore().encore
+  ) == ["", "", "b", "bh", "bhs", "bhs"].map(letters => some(spell(letters)))
+}
+
+test "an encore pays the surface's prices, and doesn't skip a costly step" {
+  expect perform("Ash", spell("shs"), 8, :sand).with_encore().encore == spell("s")
+}
+
+test "a male who ran out gives no encore, though he has enough left for its first step" {
+  performance = perform("Ash", spell("sshhh"), 10, :sand).with_encore()
+  expect performance.energy_after(4) == 2 and performance.encore == spell("")
+}

@@ -5,7 +5,7 @@ import ./animals { Sex }
 import ./fashion { Craze }
 import ./ground { Ground, basket_size }
 import ./nesting { first_flock, is_offspring, next_flock }
-import ./spring { Spring, is_record_of, ties_go_to_the_nearest }
+import ./spring { Spring, favorites_give_encores, is_record_of, ties_go_to_the_nearest }
 import ./wanderers { Pair, journey }
 
 pub type Game {
@@ -72,6 +72,7 @@ pub fn Game.hold_spring(edit self) {
   claim @springs.size == old @springs.size + 1
   claim is_record_of(@springs[old @springs.size], old @ground)
   claim ties_go_to_the_nearest(@springs[old @springs.size])
+  claim favorites_give_encores(@springs[old @springs.size])
   claim every at, spring in old @springs { identical(@springs[at], spring) }
 
   // The next flock hatches from the matches on that record. It finds a full basket, and the

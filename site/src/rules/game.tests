@@ -1,5 +1,5 @@
 import ./animals { Sex, Who }
-import ./helpers { checksum, sample_game }
+import ./helpers { ash_dances, checksum, game_on, sample_game, without_encores }
 import ./patches { Patch, Place }
 import ./steps { Surface }
 
@@ -84,15 +84,40 @@ test "a slab is refused if a female watched from somewhere other than her place"
   expect forged([(`"lookout":"west","choice":"west_nook"`, forgery)]) is none
 }
 
+// Ash, Basalt and Cinder tie. Ash has run out, and the others can each pay for two steps more.
+test "a slab is refused if an encore isn't what a favorite could pay for" {
+  (basalts, embers) = (`,"encore":["h","h"]`, `"track":["s","b","h","s","b"]`)
+  (truth, forgery) = each(
+    (basalts, `,"encore":["h","h","h"]`),
+    (basalts, `,"encore":["h"]`),
+    (basalts, `,"encore":["h","b"]`),
+    (basalts, ""),
+    (`"encore":[]`, `"encore":["s"]`),
+    (embers, `"track":["s","b","h","s","b"],"encore":[]`),
+  )
+  expect forged([(truth, truth)]) is not none
+  expect forged([(truth, forgery)]) is none
+}
+
+test "a slab is refused if an encore has a fourth step" {
+  var game = game_on(ash_dances("bhhh", 2))
+  game.hold_spring()
+  save = json.encode(game).replace(`"encore":["b","h","h"]`, `"encore":["b","h","h","h"]`)
+  expect json.try_decode<Game>(save) is none
+}
+
 // Basalt finishes his three hops with any of these, so his track stays true.
 test "a slab is refused if no meal gives the energy that a male had" {
   energies = [6, 9, 10, 11, 17, 18, 73, 74, 75, 82, 9999]
   expect energies.filter(energy => forged([basalts_energy(energy)]) is not none) == [10, 18, 74]
 }
 
+// His encore is forged to match, so that nothing but the energy can be at fault.
 fn basalts_energy(energy: Int) -> (Text, Text) {
   dance = `"dance":["h","h","h"],"energy":`
-  ("{dance}10", "{dance}{energy}")
+  track = `,"surface":"earth","track":["h","h","h"],"encore":`
+  hops = List.filled(min(3, (energy - 6) / 2), `"h"`).join(",")
+  ("{dance}10{track}" + `["h","h"]`, "{dance}{energy}{track}[{hops}]")
 }
 
 fn female_meals(meals: [Int]) -> List<(Text, Text)> {
@@ -131,7 +156,7 @@ test "each game has its own wild flock, and each year its own luck" {
 }
 
 // The checksum is from the last build that had no wanderers, so don't remake it.
-test "twenty games of thirty springs are saved just as they were before wanderers came" {
+test "twenty games of thirty springs are saved as they were before wanderers, but for encores" {
   var saves = ""
   for seed in 0..20 {
     var game = Game(u32(seed)), rng = random.new(seed)
@@ -154,5 +179,5 @@ test "twenty games of thirty springs are saved just as they were before wanderer
     saves += json.encode(game)
   }
 
-  expect checksum(saves) == "3509dab56c8492f2"
+  expect checksum(without_encores(saves)) == "3509dab56c8492f2"
 }

@@ -46,11 +46,7 @@ fn female(name: Str, first: Str, second: Str) -> Female {
   Female { name, genes: Genes { dance: spell("hshs"), taste: liking(first, second) } }
 }
 
-pub fn sample_game() -> Game {
-  var game = Game(1)
-  game.ground = sample_ground()
-  game
-}
+pub fn sample_game() -> Game { game_on(sample_ground()) }
 
 // This ground in spring 4, with the Pogo's pair, Scout and Lyra, waiting at its edge.
 pub fn visited(ground: Ground) -> Game {
@@ -98,6 +94,16 @@ pub fn elms_tie() -> Game {
 
 pub fn checksum(save: Str) -> Text { codec.hex(sha256.sha256(save)[..8]) }
 
+// A save as a build from before encores would have written it.
+pub fn without_encores(save: Str) -> Text {
+  var kept = "", rest = save
+  loop {
+    (start, some(encore)) = rest.cut_text(`,"encore":[`) else return kept + rest
+    kept += start
+    rest = encore.cut(']').1 else panic("an encore has no end")
+  }
+}
+
 pub const pogo_pair = Pair { valley: :pogo, year: 4 }
 
 pub fn fed(take ground: Ground, meals: [(Who, Int)]) -> Ground {
@@ -127,4 +133,22 @@ pub fn scrapers() -> Ground {
     sample.females.map(it => female(it.name, "ss", "ss")),
     [:earth, :earth, :earth, :moss, :earth],
   )
+}
+
+// All eight females will choose Ash, on the Mound, if he dances HH or BB. The others dance SSSS.
+pub fn ash_dances(dance: Str, berries: Int, surface: Surface = :earth) -> Ground {
+  var ground = like_minded_ground([dance, "ssss", "ssss", "ssss", "ssss"])
+  ground.resurface(:mound, surface)
+  fed(ground, [(:male(0), berries)])
+}
+
+// Basalt and Cinder dance these on the rings, with 2 berries each. The others dance SSSS.
+pub fn rings_dance(west: Str, east: Str) -> Ground {
+  fed(like_minded_ground(["ssss", west, east, "ssss", "ssss"]), [(:male(1), 2), (:male(2), 2)])
+}
+
+pub fn game_on(ground: Ground) -> Game {
+  var game = Game(1)
+  game.ground = ground
+  game
 }

@@ -34,8 +34,18 @@ pub type Spring {
       + price_of(@male_welcome)
       + price_of(@female_welcome)
     <= basket_size
+  // The encores are the favorites', unless the spring was held before there were any.
+  claim @program.all(performance => performance.encore is none)
+    or every place, performance in @program {
+      (performance.encore is not none) == is_favorite(Patch.all[place], @verdicts)
+    }
 
 pub Spring is Json
+
+fn is_favorite(patch: Patch, verdicts: [Verdict]) -> Bool {
+  won = verdicts.count(verdict => verdict.choice == patch)
+  Patch.all.all(rival => verdicts.count(verdict => verdict.choice == rival) <= won)
+}
 
 fn berries_behind(performance: Performance) -> Int {
   (performance.energy - unfed_energy) / energy_per_berry
@@ -48,8 +58,9 @@ fn price_of(welcome: Welcome?) -> Int {
 pub fn Spring.held_on(ground: Ground) -> Spring {
   claim is_record_of(result, ground)
   claim ties_go_to_the_nearest(result)
+  claim favorites_give_encores(result)
 
-  program: Program = List.filled_by(patch_count, place => ground.rehearse(Patch.all[place]))
+  judged: Program = List.filled_by(patch_count, place => ground.rehearse(Patch.all[place]))
   verdicts = List.filled_by(flock_size, place => {
     female = ground.females[place]
     (taste, lookout) = (female.genes.taste, lookout_at(place))
@@ -58,7 +69,15 @@ pub fn Spring.held_on(ground: Ground) -> Spring {
       taste,
       berries: female.berries,
       lookout,
-      choice: choose(taste, place, program),
+      choice: choose(taste, place, judged),
+    }
+  })
+
+  program: Program = List.filled_by(patch_count, place => {
+    if is_favorite(Patch.all[place], verdicts) {
+      judged[place].with_encore()
+    } else {
+      judged[place]
     }
   })
 
@@ -110,6 +129,18 @@ pub spec fn is_record_of(spring: Spring, ground: Ground) -> Bool {
 pub spec fn ties_go_to_the_nearest(spring: Spring) -> Bool {
   every place, verdict in spring.verdicts {
     is_nearest_of_her_best(verdict.taste, place, spring.program, verdict.choice)
+  }
+}
+
+// A male has an encore just if no rival won more females. A save may hold springs that had none.
+pub spec fn favorites_give_encores(spring: Spring) -> Bool {
+  every patch: Patch {
+    is_beaten = any rival: Patch {
+      spring.verdicts.count(it => it.choice == rival)
+        > spring.verdicts.count(it => it.choice == patch)
+    }
+
+    (spring.program[Int(patch)].encore is none) == is_beaten
   }
 }
 
