@@ -24,13 +24,13 @@ pub action toggle() {
 }
 
 task sound_each_step {
-  run while theater.act == :dancing and theater.beat >= 0.0
-  restart on theater.steps_shown
+  run while theater.act is some(:dancing | :encore) and theater.beat >= 0.0
+  restart on if theater.act == :encore { theater.encore_steps_shown } else { theater.steps_shown }
 
   context = @audio else return
   playing = theater.playing else return
   for at, performance in playing.spring.program {
-    if performance.track.get(theater.steps_shown) is some(step) {
+    if playing.step_at(performance, theater.beat) is some(step) {
       sound_step(context, step, notes[at])
     }
   }

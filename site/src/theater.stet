@@ -11,6 +11,7 @@ pub var is_replay = false
 
 pub live act: Act? = @playing?.act_at(@beat)
 pub live steps_shown = steps_done(@beat)
+pub live encore_steps_shown = @playing.map(it => steps_done(@beat - it.encore_beat())) else 0
 pub live is_in_suspense = @act == :dancing and not @is_replay
 
 // Until the eggs hatch, the save is a year ahead of the spring that the keeper is in.

@@ -79,8 +79,11 @@ fn steps_paid_for(steps: [Step], energy: Int, surface: Surface) -> List<Step> {
   track
 }
 
+// Every step that marked his patch, in order.
+pub fn Performance.marks(self) -> List<Step> { @track + (@encore else []) }
+
 pub fn Performance.energy_after(self, step_count: Size) -> Int {
-  @energy - effort(@surface, @track.first_items(step_count))
+  @energy - effort(@surface, @marks().first_items(step_count))
 }
 
 pub fn Performance.ran_out(self) -> Bool { @track.size < @dance.size }

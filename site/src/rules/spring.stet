@@ -165,6 +165,10 @@ pub fn Spring.longest_track(self) -> Int {
   @program.map(performance => performance.track.size).max() else 0
 }
 
+pub fn Spring.longest_encore(self) -> Int {
+  @program.map(performance => performance.encore?.size else 0).max() else 0
+}
+
 // The names of the females who chose this patch's dancer.
 pub fn Spring.admirers(self, patch: Patch) -> List<Text> {
   @verdicts.filter(verdict => verdict.choice == patch).map(verdict => verdict.name)

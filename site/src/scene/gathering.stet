@@ -14,12 +14,31 @@ table rows_around(patch: Patch) -> List<F64> {
 }
 
 // One spot for each choice. The dancers are as they stand or lie once the dancing is over.
-pub fn admirer_spots(choices: [Patch], dancers: [Actor]) -> List<Point> {
+// `passing` has a favorite as he stands before each step of his encore.
+pub fn admirer_spots(choices: [Patch], dancers: [Actor], passing: [Actor] = []) -> List<Point> {
   require choices.size == flock_size
   claim result.size == flock_size
   claim never panics
 
+  // An encore is soon over, so they keep out of its way only if the matches are still plain.
+  if spots_beside_mates(choices, dancers + passing) is some(spots)
+      and show_their_mates(spots, choices) {
+    return spots
+  }
+
   spots_beside_mates(choices, dancers) else front_row()
+}
+
+// Nobody stands on a rival's patch, and only a crowd at the Mound spreads toward one.
+fn show_their_mates(spots: [Point], choices: [Patch]) -> Bool {
+  for place, choice in choices {
+    spot = spots[place]
+    may_spread = choice == :mound and choices.count(other => other == :mound) >= 5
+    if is_nearer_another(spot, choice) and not may_spread { return false }
+    if Patch.all.any(other => other != choice and beyond_rim(spot, other) < 0.0) { return false }
+  }
+
+  true
 }
 
 // No spring is known to need this. If one ever runs out of room, the females all line up in front
@@ -130,7 +149,10 @@ fn room_for_female(spot: Point) -> List<Rect> {
 fn room_for_dancer(male: Actor) -> List<Rect> {
   tag = Rect(-50.0, -14.0, 50.0, 27.0).placed(male.role.tag_spot())
   if has_collapsed(male) { return [tag, on_male(Rect(-40.0, -60.0, 104.0, 14.0), male)] }
-  (body, head) = (Rect(-30.0, -66.0, 32.0, 2.0), Rect(-16.0, -126.0, 52.0, -66.0))
+
+  // He leans back once he has finished, so his snout reaches further between two steps.
+  snout = if male.pose.lean < 0.0 { 52.0 } else { 60.0 }
+  (body, head) = (Rect(-30.0, -66.0, 32.0, 2.0), Rect(-16.0, -126.0, snout, -66.0))
   [tag, on_male(body, male), on_male(head, male)]
 }
 

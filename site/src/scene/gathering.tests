@@ -1,3 +1,4 @@
+import ../rules/dancing { longest_encore }
 import ../rules/steps { Step, longest_dance }
 import ./poses
 import ./scene { standing_male }
@@ -13,6 +14,19 @@ fn dancers_on(mark: Int, is_spent: Bool) -> List<Actor> {
       pose: if is_spent { poses.spent(5.0) } else { poses.proud(5.0) },
       faces_left: spot.y < layout.center_of(patch).y,
     }
+  })
+}
+
+// The same, but those with the biggest crowd go on from that mark with a whole encore.
+fn with_encores(mark: Int, others_are_spent: Bool, crowds: [Int]) -> List<Actor> {
+  Patch.all.flat_map(patch => {
+    place = Int(patch)
+    if crowds[place] != crowds.max() { return [dancers_on(mark, others_are_spent)[place]].list() }
+    plumes = List.filled(mark + 1, Step.hop)
+    List.filled_by(1 + longest_encore, done => Actor {
+      ..dancers_on(mark + done, false)[place],
+      plumes,
+    })
   })
 }
 
@@ -53,12 +67,18 @@ test "the biggest crowds find room, wherever a track ends" {
     for is_spent in [false, true] {
       dancers = dancers_on(mark, is_spent)
       expect spots_beside_mates(choices, dancers) is some(spots) and have_room(spots, dancers)
+
+      encoring = with_encores(mark, is_spent, crowds)
+      expect spots_beside_mates(choices, encoring) is some(spots) and have_room(spots, encoring)
     }
   }
 }
 
 test "the front row has room, wherever a track ends" {
-  expect have_room(front_row(), dancers_on(each(0..longest_dance), each(false, true)))
+  expect have_room(
+    front_row(),
+    dancers_on(each(0..longest_dance + longest_encore), each(false, true)),
+  )
 }
 
 test "if the meadow is full, the females line up in front of their own places" {

@@ -155,7 +155,19 @@ fn any_ground(edit rng: Rng) -> Ground {
 test "in any picture of the matches, nothing is covered or cut off" (seed: u32) {
   var rng = random.new(seed)
   ground = any_ground(edit rng)
-  parts = parts_of(last_picture(ground, beats_later: 30.0 * rng.float()))
+  expect_all_in_view(last_picture(ground, beats_later: 30.0 * rng.float()))
+}
+
+test "admirers who have the room keep clear of every step of an encore" {
+  var rng = random.new(each(0..200))
+  played = Show(1, Spring.held_on(any_ground(edit rng)))
+  for done in 0..=3 {
+    expect_all_in_view(played.scene_at(played.encore_beat() + F64(done)))
+  }
+}
+
+fn expect_all_in_view(picture: Scene) {
+  parts = parts_of(picture)
   for at, part in parts {
     expect parts[..at].filter(other => part.covers(other)).map(other => (part.kind, other.kind))
       == []
@@ -166,7 +178,20 @@ test "in any picture of the matches, nothing is covered or cut off" (seed: u32) 
 
 test "any picture of the matches shows each female's name, her nests and her mate" (seed: u32) {
   var rng = random.new(seed)
-  ground = any_ground(edit rng)
+  expect_plain_matches(any_ground(edit rng))
+}
+
+// Keeping clear of these encores would put one of eight on West Ring, and one of three by the
+// Mound.
+test "making way for an encore never sends a female to a rival" {
+  var rng = random.new(each(15472, 18410))
+  var ground = any_ground(edit rng)
+  ground.feed_dancers()
+  expect_plain_matches(ground)
+  expect_all_in_view(last_picture(ground))
+}
+
+fn expect_plain_matches(ground: Ground) {
   (spring, picture) = (Spring.held_on(ground), last_picture(ground))
   for place, verdict in spring.verdicts {
     female = females_in(picture)[place]

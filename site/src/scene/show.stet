@@ -2,10 +2,11 @@
 // is what's kept. Time is counted in beats, and each step takes one, starting at beat 0.
 import math { pi }
 import ../rules/animals { Male }
+import ../rules/dancing { Performance, longest_encore }
 import ../rules/nesting { nests_of }
 import ../rules/patches { Patch, Place, flock_size, patch_count }
 import ../rules/spring { Spring }
-import ../rules/steps { longest_dance }
+import ../rules/steps { Step, longest_dance }
 import ./gathering { admirer_spots }
 import ./geometry { Point, ease }
 import ./layout
@@ -18,7 +19,7 @@ const pause_beats = 1.5
 const walking_beats = 4.0
 const heart_flight_beats = 2.0
 
-pub type Act = dancing | choosing | over
+pub type Act = dancing | choosing | encore | over
 
 pub type Show {
   pub readonly year: Int,
@@ -33,21 +34,55 @@ pub fn Show.new(year: Int, spring: Spring, onlookers: [Male] = []) -> Show {
 
   var show = Show { year, spring, onlookers, goals: [] }
   dancers = Patch.all.map(patch => show.dancer(patch, show.closing_beat()))
-  show.goals = admirer_spots(spring.verdicts.map(verdict => verdict.choice), dancers)
+  passing = Patch.all.flat_map(patch => show.before_each_encore_step(patch))
+  show.goals =
+    admirer_spots(spring.verdicts.map(verdict => verdict.choice), dancers, passing: passing)
   show
 }
 
-pub fn steps_done(beat: F64) -> Int { beat.floor().to_int_clamped(0, longest_dance) }
+fn Show.before_each_encore_step(self, patch: Patch) -> List<Actor> {
+  step_count = @spring.dancer_on(patch).encore?.size else 0
+  List.filled_by(step_count, done => @dancer(patch, @encore_beat() + F64(done)))
+}
+
+pub fn steps_done(beat: F64) -> Int {
+  beat.floor().to_int_clamped(0, longest_dance + longest_encore)
+}
 
 fn Show.choosing_beat(self) -> F64 { F64(@spring.longest_track()) + pause_beats }
 
-pub fn Show.closing_beat(self) -> F64 { @choosing_beat() + walking_beats }
+pub fn Show.encore_beat(self) -> F64 { @choosing_beat() + walking_beats }
+
+pub fn Show.closing_beat(self) -> F64 { @encore_beat() + F64(@spring.longest_encore()) }
+
+// The steps that a male is working through, and the beat that he has reached in them. An encore
+// takes up the count where his dance left off.
+fn Show.progress(self, performance: Performance, beat: F64) -> (List<Step>, F64) {
+  marks = performance.marks()
+  if beat < @encore_beat() or marks.size == performance.track.size {
+    return (performance.track, beat)
+  }
+
+  (marks, F64(performance.track.size) + (beat - @encore_beat()))
+}
+
+pub fn Show.step_at(self, performance: Performance, beat: F64) -> Step? {
+  (steps, his_beat) = @progress(performance, beat)
+  steps.get(steps_done(his_beat))
+}
+
+fn Show.marks_at(self, performance: Performance, beat: F64) -> List<Step> {
+  (steps, his_beat) = @progress(performance, beat)
+  steps.first_items(steps_done(his_beat))
+}
 
 pub fn Show.act_at(self, beat: F64) -> Act {
   if beat < @choosing_beat() {
     :dancing
-  } else if beat < @closing_beat() {
+  } else if beat < @encore_beat() {
     :choosing
+  } else if beat < @closing_beat() {
+    :encore
   } else {
     :over
   }
@@ -56,9 +91,7 @@ pub fn Show.act_at(self, beat: F64) -> Act {
 pub fn Show.scene_at(self, beat: F64) -> Scene {
   var scene = Scene {
     surfaces: @spring.program.map(performance => performance.surface),
-    tracks: @spring.program.map(
-      performance => performance.track.first_items(steps_done(beat)).list()
-    ),
+    tracks: @spring.program.map(performance => @marks_at(performance, beat)),
     actors: Patch.all.map(patch => @dancer(patch, beat)),
     tags: @tags(beat),
   }
@@ -83,7 +116,8 @@ pub fn Show.scene_at(self, beat: F64) -> Scene {
 fn Show.tags(self, beat: F64) -> List<Tag> {
   var tags = List<Tag>()
   for place, performance in @spring.program {
-    energy_share = F64(performance.energy_after(steps_done(beat))) / F64(performance.energy)
+    energy_left = performance.energy_after(@marks_at(performance, beat).size)
+    energy_share = F64(energy_left) / F64(performance.energy)
     patch = Patch.all[place]
     is_chosen = @act_at(beat) != :dancing and not @spring.admirers(patch).is_empty()
     tags.push(Tag {
@@ -119,13 +153,14 @@ fn Show.dancer(self, patch: Patch, beat: F64) -> Actor {
   }
 
   // He moves on to the next mark in the first part of each beat, and stays on the last.
-  (last_beat, phase) = (F64(performance.track.size), beat - beat.floor())
-  along = max(0.0, min(beat.floor() + ease(phase * 2.5), last_beat) - 1.0)
+  (steps, his_beat) = @progress(performance, beat)
+  (last_beat, phase) = (F64(steps.size), his_beat - his_beat.floor())
+  along = max(0.0, min(his_beat.floor() + ease(phase * 2.5), last_beat) - 1.0)
   spot = layout.mark_spot(patch, along)
-  pose = match performance.track.get(steps_done(beat)) {
+  pose = match @step_at(performance, beat) {
     some(step) => poses.dancing(step, phase)
-    none if performance.ran_out() => poses.spent(beat - last_beat)
-    none => poses.proud(beat - last_beat)
+    none if performance.ran_out() => poses.spent(his_beat - last_beat)
+    none => poses.proud(his_beat - last_beat)
   }
 
   Actor { ..male, spot, pose, faces_left: spot.y < layout.center_of(patch).y }
@@ -142,7 +177,7 @@ fn Show.onlooker(self, place: Place, male: Male, beat: F64) -> Actor? {
   match @act_at(beat) {
     :dancing => actor
     :choosing => walk(actor, exit, (beat - @choosing_beat()) / walking_beats, beat)
-    :over => none
+    :encore | :over => none
   }
 }
 
@@ -154,7 +189,7 @@ fn Show.judge(self, place: Place, beat: F64) -> Actor {
   match @act_at(beat) {
     :dancing => female
     :choosing => walk(female, goal, (beat - @choosing_beat()) / walking_beats, beat)
-    :over => Actor {
+    :encore | :over => Actor {
       ..female,
       spot: goal,
       faces_left: goal.x > @dancer(verdict.choice, beat).spot.x,

@@ -1,5 +1,5 @@
 import ../rules/game { Game }
-import ../rules/helpers { sample_ground, spring_of, welcomed }
+import ../rules/helpers { ash_dances, rings_dance, sample_ground, spell, spring_of, welcomed }
 import ../rules/steps { Step }
 
 fn sample_show() -> Show { Show(1, Spring.held_on(sample_ground())) }
@@ -11,7 +11,15 @@ fn step_seen(actor: Actor) -> Step? {
   if actor.pose.lean > 0.5 { Step.bow } else { none }
 }
 
-test "the steps that a male is seen to dance are his saved track" (seed: u32, age: u8) {
+fn steps_seen(show: Show, patch: Patch, from: F64, to: F64) -> List<Step> {
+  glances = List.filled_by(60, beat => from + F64(beat) + 0.3).filter(beat => beat < to)
+  glances.filter_map(beat => step_seen(show.dancer(patch, beat)))
+}
+
+test "the steps that a male is seen to dance are his saved track, and later his encore" (
+  seed: u32,
+  age: u8,
+) {
   var game = Game(seed)
   for _ in 0..=age % 16 {
     game.ground.feed_dancers()
@@ -20,8 +28,9 @@ test "the steps that a male is seen to dance are his saved track" (seed: u32, ag
 
   show = Show(game.springs.size, game.springs[game.springs.size - 1])
   for patch in Patch.all {
-    seen = List.filled_by(60, beat => show.dancer(patch, F64(beat) - 0.7)).filter_map(step_seen)
-    expect seen == show.spring.dancer_on(patch).track
+    performance = show.spring.dancer_on(patch)
+    expect steps_seen(show, patch, -1.0, show.encore_beat()) == performance.track
+    expect steps_seen(show, patch, show.encore_beat(), 99.0) == (performance.encore else [])
   }
 }
 
@@ -29,7 +38,11 @@ test "a mark appears when its step ends, and no male leaves one after he stops" 
   show = sample_show()
   expect show.scene_at(0.99).tracks.map(track => track.size) == [0, 0, 0, 0, 0]
   expect show.scene_at(4.0).tracks.map(track => track.size) == [4, 3, 3, 4, 4]
-  expect show.scene_at(900.0).tracks.map(track => track.size) == [5, 3, 3, 5, 5]
+
+  // The females have gathered by beat 10.5. Basalt and Cinder can each pay for two steps more.
+  expect show.scene_at(11.49).tracks.map(track => track.size) == [5, 3, 3, 5, 5]
+  expect show.scene_at(11.5).tracks.map(track => track.size) == [5, 4, 4, 5, 5]
+  expect show.scene_at(900.0).tracks.map(track => track.size) == [5, 5, 5, 5, 5]
 }
 
 test "only the males who ran out of energy collapse" {
@@ -57,7 +70,7 @@ test "each female ends up nearest the patch that she chose" {
 
 test "a female keeps her name as she walks" {
   show = sample_show()
-  scene = show.scene_at(show.closing_beat() - 2.0)
+  scene = show.scene_at(show.encore_beat() - 2.0)
   for female in scene.actors[5..] {
     expect scene.tags.any(tag => tag.name == female.name and tag.spot.distance(female.spot) < 30.0)
   }
@@ -69,7 +82,7 @@ test "the males in the wings watch the dancing, and have gone when the matches a
 }
 
 test "the longest track fits its patch, and no two marks crowd each other" {
-  for step in 0..longest_dance {
+  for step in 0..longest_dance + longest_encore {
     spot = layout.spiral(F64(step))
     expect spot.x.hypot(spot.y) < 0.9
     for earlier in 0..step {
@@ -81,7 +94,45 @@ test "the longest track fits its patch, and no two marks crowd each other" {
 
 test "the wanderers and their names are marked from the first step to the matches" {
   show = Show(4, Spring.held_on(welcomed(sample_ground(), [:male(2), :female(5)])))
-  scene = show.scene_at(each(opening_beat, 2.0, show.closing_beat() - 2.0, show.closing_beat()))
+  scene = show.scene_at(
+    each(opening_beat, 2.0, show.encore_beat() - 2.0, show.encore_beat(), show.closing_beat())
+  )
   expect scene.actors.filter(it => it.is_wanderer).map(it => it.name) == ["Scout", "Lyra"]
   expect scene.tags.filter(it => it.is_wanderer).map(it => it.name) == ["Scout", "Lyra"]
+}
+
+test "an encore follows the females' walk, goes on from his last mark and uses his energy" {
+  show = Show(1, Spring.held_on(ash_dances("bhhh", 2)))
+  expect [5.4, 5.5, 9.4, 9.5, 12.4, 12.5].map(beat => show.act_at(beat))
+    == [:dancing, :choosing, :choosing, :encore, :encore, :over]
+  (beat, marks, energy) =
+    each((9.4, "bhhh", 18.0), (9.5, "bhhh", 18.0), (10.5, "bhhhb", 16.0), (12.5, "bhhhbhh", 12.0))
+  scene = show.scene_at(beat)
+  expect scene.tracks[0] == spell(marks) and scene.tags[0].energy_share == energy / 26.0
+  expect scene.actors[0].spot == layout.mark_spot(:mound, F64(marks.size - 1))
+}
+
+test "the females stand still for an encore, and send it no hearts" {
+  show = Show(1, Spring.held_on(ash_dances("hhhh", 2)))
+  scene = show.scene_at(show.encore_beat() + each(0.0, 1.5, 2.5))
+  expect scene.actors[5..].map(female => female.spot) == show.goals and scene.hearts.is_empty()
+}
+
+test "males who tie dance their encores at the same time" {
+  show = Show(1, Spring.held_on(rings_dance("bbshssss", "hhsb")))
+  seen = [0.3, 1.3, 2.3].map(
+    beat => show.scene_at(show.encore_beat() + beat).actors.filter_map(step_seen)
+  )
+  expect seen == [spell("bh"), spell("bh"), spell("ss")]
+}
+
+test "the longest dance and its encore leave 51 marks" {
+  show = Show(1, Spring.held_on(ash_dances("h".repeat(48), 8, surface: :moss)))
+  expect show.scene_at(show.closing_beat()).tracks[0] == spell("h".repeat(51))
+  expect steps_seen(show, :mound, show.encore_beat(), 99.0) == spell("hhh")
+}
+
+test "nobody waits for a favorite who is too tired" {
+  show = Show(1, Spring.held_on(ash_dances(each("hhhhh", "hhhhhh"), 0)))
+  expect show.act_at(show.encore_beat()) == :over
 }
