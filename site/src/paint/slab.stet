@@ -44,7 +44,7 @@ pub fn paint_face(pen: Pen, year: Int, spring: Spring) {
     placed(pen, center.x, center.y, () => {
       oval(pen, "#ffffff40", 0.0, 3.0, track_radius, track_radius)
       oval(pen, "{surface_colors(performance.surface).1}90", 0.0, 0.0, track_radius, track_radius)
-      paint_track(pen, performance.track, spiral_radius(spring.longest_track()))
+      paint_track(pen, performance.marks(), spiral_radius(spring.most_marks()))
       caption(pen, performance.name, spring.admirers(patch).size)
       if spring.is_wanderer(:male, performance.name) {
         paint_wanderers_mark(pen, -54.0, track_radius + 20.0)
@@ -96,12 +96,13 @@ fn stone(pen: Pen, year: Int) {
 // Each track is a row of colored cells. The slab is cut to fit the longest, so the stack grows
 // top-heavy as the dances grow.
 pub fn paint_edge(pen: Pen, year: Int, spring: Spring) {
-  across = cell_width * F64(spring.longest_track())
+  across = cell_width * F64(spring.most_marks())
   left = (edge_width - across) / 2.0
-  rounded_box(pen, stone_color(year, 24), left - 14.0, 1.0, across + 28.0, edge_height - 1.0, 8.0)
-  rounded_box(pen, stone_color(year, 38), left - 14.0, 0.5, across + 28.0, edge_height - 4.0, 8.0)
+  rim = min(14.0, left)  // The longest dance and its encore leave less room for one.
+  rounded_box(pen, stone_color(year, 24), left - rim, 1.0, across + 2.0 * rim, edge_height - 1.0, 8.0)
+  rounded_box(pen, stone_color(year, 38), left - rim, 0.5, across + 2.0 * rim, edge_height - 4.0, 8.0)
   for row, performance in spring.program {
-    for at, step in performance.track {
+    for at, step in performance.marks() {
       pen.fill_style = step_color(step)
       pen.fill_rect(
         left + cell_width * F64(at),

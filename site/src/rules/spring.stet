@@ -165,6 +165,10 @@ pub fn Spring.longest_track(self) -> Int {
   @program.map(performance => performance.track.size).max() else 0
 }
 
+pub fn Spring.most_marks(self) -> Int {
+  @program.map(performance => performance.marks().size).max() else 0
+}
+
 pub fn Spring.longest_encore(self) -> Int {
   @program.map(performance => performance.encore?.size else 0).max() else 0
 }

@@ -2,7 +2,7 @@ import json
 import test_tabs { BrowserTab, css, wait }
 import ../pages { beads, ground_color, hex, letter_of, open_game, open_sample, pass_a_spring }
 import ../rules/helpers {
-  like_minded_ground, sample_game, sample_ground, scrapers, visited, welcomed,
+  ash_dances, game_on, like_minded_ground, sample_game, sample_ground, scrapers, visited, welcomed,
 }
 import ../scene/layout
 
@@ -10,29 +10,32 @@ with test_tabs
 
 const first_tracks: List<Text> = ["SBSBS", "HHH", "BBS", "HHHHH", "SBHSB"]
 
-// Reads the first 14 places of each spiral off the picture, with a dot where there's no mark.
-fn tracks_on_face(tab: BrowserTab) -> List<Text> {
+// Reads the first places of each spiral off the picture, with a dot where there's no mark.
+fn tracks_on_face(tab: BrowserTab, longest: Int = 5, places: Int = 14) -> List<Text> {
   picture = css(".face canvas")
   scale = tab.bounding_box(picture).width / face_width
   Patch.all.map(
     patch => List
-      .filled_by(14, step => {
-        spot = (slab.track_center(patch) + layout.spiral(F64(step)) * slab.spiral_radius(5)) * scale
+      .filled_by(places, step => {
+        spot = (slab.track_center(patch) + layout.spiral(F64(step)) * slab.spiral_radius(longest))
+          * scale
         letter_of(hex(tab.color_at(picture, spot.x, spot.y)))
       })
       .join("")
   )
 }
 
-// The same for the first six places of each row. Both expect the longest track to have five steps.
-fn tracks_on_edge(tab: BrowserTab, year: Int) -> List<Text> {
+// The same for each row, to one place past the longest.
+fn tracks_on_edge(tab: BrowserTab, year: Int, longest: Int = 5) -> List<Text> {
   edge = css("[aria-label='Slab {year}'] canvas")
   scale = tab.bounding_box(edge).width / edge_width
   List.filled_by(
     5,
     row => List
-      .filled_by(6, at => {
-        letter_of(hex(tab.color_at(edge, F64(193 + 8 * at) * scale, F64(6 + 5 * row))))
+      .filled_by(longest + 1, at => {
+        letter_of(
+          hex(tab.color_at(edge, F64(213 - 4 * longest + 8 * at) * scale, F64(6 + 5 * row)))
+        )
       })
       .join(""),
   )
@@ -57,8 +60,11 @@ test "years later, a slab's face and edge still show just the steps that were da
   tab.reload()
   expect tab.texts(css(".edge b")) == ["3", "2", "1"] and tab.texts(css(".face h3")) == ["Slab 3"]
   tab.click("Slab 1")
-  expect tracks_on_face(tab) == first_tracks.map(track => track + ".".repeat(14 - track.size))
-  expect tracks_on_edge(tab, 1) == ["SBSBS.", "HHH...", "BBS...", "HHHHH.", "SBHSB."]
+
+  // Basalt's last two marks are his encore, and so are Cinder's.
+  marks: List<Text> = ["SBSBS.", "HHHHH.", "BBSBB.", "HHHHH.", "SBHSB."]
+  expect tracks_on_face(tab) == marks.map(track => track.pad_end(14, fill: '.'))
+  expect tracks_on_edge(tab, 1) == marks
 
   pass_a_spring(tab)
   expect tab.texts(css(".face h3")) == ["Slab 4"]
@@ -76,7 +82,9 @@ test "if another tab's spring is saved in place of this one's, the slab shows th
 }
 
 fn dotted_tracks(spring: Spring, places: Int) -> List<Text> {
-  spring.program.map(it => it.track.map(step => step.letter()).join("").pad_end(places, fill: '.'))
+  spring.program.map(
+    it => it.marks().map(step => step.letter()).join("").pad_end(places, fill: '.')
+  )
 }
 
 test "whatever stack another tab saves next, every picture shows its year's saved tracks" {
@@ -180,4 +188,19 @@ test "on a phone, a slab's edge has room for the wanderers' mark and the longest
   tab.resize(360, 800)
   label = css(".edge small:has(.mark)")
   expect tab.texts(label) == ["The Cretaceous Waltz"] and tab.bounding_box(label).height <= 36.0
+}
+
+test "a slab has the encore's marks after the dance's, even after the longest" {
+  set_time_limit(120s)
+  (ground, marks) = each(
+    (ash_dances("bhhh", 2), "BHHH" + "BHH"),
+    (ash_dances("h".repeat(48), 8, surface: :moss), "H".repeat(51)),
+  )
+  tab = open_game(game_on(ground))
+  tab.resize(1900, 1200, pixel_ratio: 2.0)
+  pass_a_spring(tab)
+  expected =
+    [marks, "SSSS", "SSSS", "SSSS", "SSSS"].map(it => it.pad_end(marks.size + 1, fill: '.'))
+  expect tracks_on_face(tab, longest: marks.size, places: marks.size + 1) == expected
+  expect tracks_on_edge(tab, 1, longest: marks.size) == expected
 }
