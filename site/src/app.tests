@@ -23,7 +23,7 @@ test "a new flock replaces the old one only if that's confirmed" {
   expect tab.texts(css(".year")) == ["Spring 1"]
 }
 
-test "the help gives each surface's costs, and the terms for wanderers" {
+test "the help gives each surface's costs, the encore and the terms for wanderers" {
   tab = open_sample()
   tab.click("How it works")
   expect tab.texts(css(".help li")) == [
@@ -32,6 +32,7 @@ test "the help gives each surface's costs, and the terms for wanderers" {
     "On clay, a scrape costs 3, a bow 1 and a hop 2.",
     "On moss, a scrape costs 2, a bow 3 and a hop 1.",
   ]
+  expect tab.has_text(css(".help"), "an encore of his first 3 steps, as far as his energy lasts")
   expect tab.has_text(css(".help"), "free, and takes 3 springs")
   expect tab.has_text(css(".help"), "welcome one for 4 berries")
   tab.click("Back to the ground")
@@ -103,7 +104,8 @@ test "three centuries on, the flock can be fed and the first slab reached" {
   expect tab.is_visible("12 berries in the basket")
   tab.scroll_by(css(".pile"), 0, 20_000)
   tab.click("Slab 1")
-  expect beads(tab, ".face") == ["SBSBSBSB", "HHH", "BBS", "HHHHHHHHHHHH", "SBHSB"]
+  expect beads(tab, ".face dd >") == ["SBSBSBSB", "HHH", "BBS", "HHHHHHHHHHHH", "SBHSB"]
+  expect beads(tab, ".face .encore") == ["S", "HH", "BB"]
 }
 
 test "nothing spills off the side of a phone or a small laptop" {

@@ -1,6 +1,7 @@
 // The rules, in a keeper's words.
 import widgets/dialog
 import ../rules/animals { energy_per_berry, unfed_energy }
+import ../rules/dancing { longest_encore }
 import ../rules/ground { basket_size }
 import ../rules/steps { Step, Surface }
 import ../rules/wanderers { journey, welcome_price }
@@ -23,7 +24,9 @@ pub view Help(on.close) {
     <p>
       "Each watches three patches, and likes two short phrases. "
       "Whenever she sees one danced, she gives a point for each step in it. "
-      "She takes the male with the most points, or the nearest if it’s a tie."
+      "She takes the male with the most points, or the nearest if it’s a tie. "
+      "Whoever wins the most females gives an encore of his first {longest_encore} steps, as far as "
+      "his energy lasts, which marks his patch but earns no points."
     </p>
     <h3>"The eggs hatch"</h3>
     <p>

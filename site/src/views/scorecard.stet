@@ -5,6 +5,7 @@ import ../rules/patches { Patch, Place, flock_size, watched_from }
 import ../rules/spring { Spring }
 import ../theater
 import ./beads { Beads, Likes }
+import ./encore { Encore }
 import ./welcomes { WanderersMark }
 import ./words { admirers_line, ending_line }
 
@@ -25,6 +26,9 @@ pub view MaleScores(spring: Spring) {
           />
           <small class="outlook">{progress_line(performance)}</small>
           if theater.act != :dancing { <p class="match">{admirers_line(spring, patch)}</p> }
+          if theater.act is some(:encore | :over) {
+            <Encore performance={performance} reached={theater.encore_steps_shown}/>
+          }
         </div>
       </li>
     }

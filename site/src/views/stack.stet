@@ -10,6 +10,7 @@ import ../rules/patches { Patch }
 import ../rules/spring { Spring }
 import ../theater
 import ./beads { Beads }
+import ./encore { Encore }
 import ./welcomes { WanderersMark, Welcomes }
 import ./words { admirers_line, ending_line }
 
@@ -111,6 +112,7 @@ view Face(year: Int, spring: Spring) {
         <dd>
           <Beads steps={performance.track}/>
           <small>"{ending_line(performance)} {admirers_line(spring, patch)}"</small>
+          <Encore performance={performance}/>
         </dd>
       }
     </dl>

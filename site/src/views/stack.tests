@@ -47,7 +47,7 @@ test "a slab joins the stack once the dancing is over" {
   expect tab.count(css(".edge")) == 0 and tab.is_visible(css(".bare"))
   tab.click("Skip to the matches")
   expect tab.count(css(".edge")) == 1 and tab.is_visible("21 steps, and no craze.")
-  expect beads(tab, ".face") == first_tracks
+  expect beads(tab, ".face dd >") == first_tracks and beads(tab, ".face .encore") == ["HH", "BB"]
   expect tab.texts(css(".face dd small"))[..2] == [
     "Ran out of energy after 5 of 8 steps. Chosen by Briar and Ginkgo.",
     "Danced all 3 steps. Chosen by Cycad and Dewy.",
