@@ -99,8 +99,9 @@ pub fn paint_edge(pen: Pen, year: Int, spring: Spring) {
   across = cell_width * F64(spring.most_marks())
   left = (edge_width - across) / 2.0
   rim = min(14.0, left)  // The longest dance and its encore leave less room for one.
-  rounded_box(pen, stone_color(year, 24), left - rim, 1.0, across + 2.0 * rim, edge_height - 1.0, 8.0)
-  rounded_box(pen, stone_color(year, 38), left - rim, 0.5, across + 2.0 * rim, edge_height - 4.0, 8.0)
+  length = across + 2.0 * rim
+  rounded_box(pen, stone_color(year, 24), left - rim, 1.0, length, edge_height - 1.0, 8.0)
+  rounded_box(pen, stone_color(year, 38), left - rim, 0.5, length, edge_height - 4.0, 8.0)
   for row, performance in spring.program {
     for at, step in performance.marks() {
       pen.fill_style = step_color(step)
