@@ -1,5 +1,5 @@
 // Reads the fashion from a spring's tracks.
-import ./spring { Spring }
+import ./spring { Spring, differ_only_in_encores }
 import ./steps { Dance, Step }
 
 // A figure is the fashion once it fills this share of the ground.
@@ -58,6 +58,14 @@ pub fn fashion_of(spring: Spring) -> Fashion? {
   craze = try Craze.all.max_by(rival => ground_filled(rival, spring))
   percent = 100 * ground_filled(craze, spring) / total
   if percent >= craze_percent { Fashion { craze, percent } } else { none }
+}
+
+pub proof fn no_encore_changes_the_fashion(one: Spring, other: Spring) {
+  require differ_only_in_encores(one, other)
+  claim steps_danced(one) == steps_danced(other) and fashion_of(one) == fashion_of(other)
+
+  prove steps_danced(one) == steps_danced(other)
+  prove every craze: Craze { ground_filled(craze, one) == ground_filled(craze, other) }
 }
 
 pub fn steps_danced(spring: Spring) -> Int {

@@ -7,7 +7,7 @@ import ./heredity {
   Genes, inherit_dance, inherit_taste, is_inherited_dance, is_inherited_taste, wild_genes,
 }
 import ./patches { Place, flock_size, patch_count }
-import ./spring { Spring, is_record_of }
+import ./spring { Spring, differ_only_in_encores, is_record_of }
 import ./steps { Surface }
 
 pub fn first_flock(edit rng: Rng) -> Ground {
@@ -103,6 +103,40 @@ pub fn nests_of(place: Place, spring: Spring) -> Int {
   claim result == mothers(spring).count_of(place)
 
   mothers(spring).count(mother => mother == place)
+}
+
+pub proof fn no_encore_changes_a_nest(one: Spring, other: Spring) {
+  require differ_only_in_encores(one, other)
+  claim every place: Place { nests_of(place, one) == nests_of(place, other) }
+
+  prove every her: Place {
+    every rival: Place {
+      goes_before(her, rival, one) == goes_before(her, rival, other)
+    }
+  }
+
+  only_one_share_is_fair(mothers(one), mothers(other), one)
+}
+
+proof fn only_one_share_is_fair(one: [Int], other: [Int], spring: Spring) {
+  require is_fair_share(one, spring) and is_fair_share(other, spring)
+  claim every place: Place { one.count_of(place) == other.count_of(place) }
+
+  every_nest_is_counted(one)
+  every_nest_is_counted(other)
+}
+
+proof fn every_nest_is_counted(layers: [Int]) {
+  require every place in layers { 0 <= place < flock_size }
+  claim range_list(0, flock_size).sum(place => layers.count_of(place)) == layers.size
+
+  if layers.size > 0 {
+    every_nest_is_counted(layers[1..])
+    prove every place: Place {
+      layers.count_of(place)
+        == layers[1..].count_of(place) + (if layers[0] == place { 1 } else { 0 })
+    }
+  }
 }
 
 // Each nest hatches a son and a daughter, who turn up in `year` in no particular order.

@@ -144,6 +144,12 @@ pub spec fn favorites_give_encores(spring: Spring) -> Bool {
   }
 }
 
+pub spec fn differ_only_in_encores(one: Spring, other: Spring) -> Bool {
+  one.verdicts == other.verdicts and every place, performance in one.program {
+    performance.is_same_but_for_encore(other.program[place])
+  }
+}
+
 pub fn Spring.dancer_on(self, patch: Patch) -> read Performance { @program[Int(patch)] }
 
 pub fn Spring.welcome_of(self, sex: Sex) -> Welcome? {
