@@ -109,12 +109,6 @@ pub proof fn no_encore_changes_a_nest(one: Spring, other: Spring) {
   require differ_only_in_encores(one, other)
   claim every place: Place { nests_of(place, one) == nests_of(place, other) }
 
-  prove every her: Place {
-    every rival: Place {
-      goes_before(her, rival, one) == goes_before(her, rival, other)
-    }
-  }
-
   only_one_share_is_fair(mothers(one), mothers(other), one)
 }
 
