@@ -82,6 +82,11 @@ These must always hold.
   and matches that they gave before there were encores.
 - A spring that's already in the stack never changes, so one from before encores has none.
 
+**A question for the owner: should an encore be free?** The brief says that a male stops when his
+energy runs out, so for now it isn't. That matters most in "Run 10 springs", where the dances soon
+outgrow the basket. In 200 games run for 30 springs, 10% of the favorites gave a whole encore, 19%
+part of one and 71% none.
+
 ## Limits
 
 The owner has accepted these.
@@ -112,6 +117,12 @@ These are proved for every flock. The claims are in site/src/rules, unless it sa
 - **Each saved track matches the steps that he performed, in order.** A track is the start of the
   dance of the male who was on that patch, as far as his energy took him on that surface. Holding a
   spring adds its record to the stack, and changes no earlier one.
+- **The favorites give the encores.** In a new spring, a male has one just if no rival won more
+  females. It's the first three steps of his dance, or both of two, as far as the energy that's left
+  pays for them. It has no steps if he ran out during the dance.
+- **An encore changes no match, nest or craze.** Two springs that differ only in their encores have
+  the same choices, the same number of nests for each female, and the same count of steps and craze.
+  That the very same chicks hatch, and that the points on the page leave it out, is only tested.
 - **A chick's father is the male whom its mother chose.** Holding a spring hatches one son and one
   daughter from each nest, and nobody else. They find a full basket and the surfaces that were left.
 - **A son's dance comes from his parents' dances,** in the way that his label says. It's his
@@ -162,6 +173,8 @@ These are checked whenever a save is read, and one that breaks any is refused.
   paid for. A female stood at her own lookout, and chose one of the best that she could see from it.
   The dancers' meals, the females' and the welcomes came to no more than one basket. A slab doesn't
   keep what the males in the wings ate.
+- A slab has an encore for each favorite and nobody else, or none at all. Each is as much as he
+  could pay for.
 
 Reading doesn't check how a slab's ties went, that one year's flock descends from the last, or that
 a slab's names differ. Early saves broke ties another way, and a slab doesn't keep the genes that
@@ -181,7 +194,10 @@ These are only tested.
 - That a move, or a yes to starting over, changes only the flock that was showing.
 - That the three whom a female watches are listed nearest first.
 - That a game with no welcome plays out as it did before wanderers came. Its save is compared, by
-  checksum, with that of the last build without them.
+  checksum and with its encores left out, with that of the last build without them. That also tests
+  that encores change no flock.
+- That an encore is danced after the walk, and is drawn and listed, whether the spring is watched,
+  skipped, run or replayed.
 - That luck brings each valley about as often, and that a run stops for a called pair.
 - That wanderers are marked on the ground, in the lists, in the stack and in a replay.
 - That neither the waiting pair nor the year's plaque hides a dinosaur or a name.
@@ -200,6 +216,11 @@ A test runs a spring with the sound on, but nothing checks how it sounds.
   line up at the front, and only the colors of their names would show their mates.
 - Appearances of a phrase may overlap, so three hops hold "hop, hop" twice.
 - A male's energy has run out when he can't pay for his next step, even if a little is left.
+- A favorite who ran out during the dance stays down, even if what's left would pay for its first
+  step. One who finished it stays standing, however short his encore. The page says when he was too
+  tired, and nobody gives one in his place.
+- Admirers leave room for the steps of an encore, unless that would put one of them beside a rival.
+  Then they leave room only where he ends, and he may pass behind one.
 - Both sexes carry a dance and a taste, which lets the two spread together.
 - A dance has 2 to 48 steps, and a phrase 2 or 3. A male eats up to 8 berries, and a female 3.
 - A call that's made while a spring is being danced, or before its eggs hatch, counts from that
@@ -211,6 +232,7 @@ A test runs a spring with the sound on, but nothing checks how it sounds.
 - A slab doesn't keep the wings, so a replay shows a wanderer who stayed there in their first place.
 - A tab that's still running a build from before wanderers drops the call and every record of a
   welcome when it saves. The game still opens, but a welcomed wanderer can't then be sent back.
+  One from before encores drops every encore in the same way.
 
 ## The code
 
@@ -219,9 +241,9 @@ has the markup. The state is beside app.stet: keeper.stet has the save, theater.
 that's playing, and hand.stet the pointer.
 
 A saved spring is checked against the rules as it's read. So a change to the steps' costs, the
-scoring, the lookouts, a berry's energy, a welcome's price, a call's wait or the basket could make
-old saves unreadable, unless it comes with a migration. Earlier builds wrote the two saves in
-site/src, so don't remake them.
+scoring, the lookouts, a berry's energy, a welcome's price, a call's wait, an encore's steps or the
+basket could make old saves unreadable, unless it comes with a migration. Earlier builds wrote the
+three saves in site/src, so don't remake them.
 
 The rule for ties binds only new springs: a saved one keeps its matches, however its ties went.
 
