@@ -22,12 +22,13 @@ test "a female's phrases are drawn under her" {
 
 test "a dancer's bar shows the share of his energy that's left" {
   tab = open_sample()
+  tab.click("Feed Basalt")
   tab.click("Let them dance")
   tab.click("Skip to the matches")
 
-  // Basalt has 4 of his 10, on a bar that runs from 336 to 408. Ash has none.
-  expect ground_color(tab, 361.0, 611.0) == "#c6f07a"
-    and ground_color(tab, 372.0, 611.0) != "#c6f07a"
+  // After his encore Basalt has 6 of his 18, on a bar that runs from 336 to 408. Ash has none.
+  expect ground_color(tab, 356.0, 611.0) == "#c6f07a"
+    and ground_color(tab, 367.0, 611.0) != "#c6f07a"
   expect ground_color(tab, 565.0, 451.0) != "#c6f07a"
 }
 
