@@ -103,7 +103,9 @@ The owner has accepted these.
 
 ## The rules, and what's proved
 
-These are proved for every flock. The claims are in site/src/rules, unless it says otherwise.
+These are proved for every flock. The claims are in site/src/rules, unless it says otherwise. They
+cover the game's rules. That each control applies the right rule and does nothing else, and that the
+page shows the result, is only tested.
 
 - **A female chooses only among dances that she watched.** Her choice is one of the three patches in
   view of where she stands, and she scored none of them higher. Nothing out of her sight can sway
@@ -117,12 +119,12 @@ These are proved for every flock. The claims are in site/src/rules, unless it sa
 - **Each saved track matches the steps that he performed, in order.** A track is the start of the
   dance of the male who was on that patch, as far as his energy took him on that surface. Holding a
   spring adds its record to the stack, and changes no earlier one.
-- **The favorites give the encores.** In a new spring, a male has one just if no rival won more
-  females. It's the first three steps of his dance, or both of two, as far as the energy that's left
-  pays for them. It has no steps if he ran out during the dance.
-- **An encore changes no match, nest or craze.** Two springs that differ only in their encores have
-  the same choices, the same number of nests for each female, and the same count of steps and craze.
-  That the very same chicks hatch, and that the points on the page leave it out, is only tested.
+- **The favorites give the encores.** In a new spring, each male who won the most females gets one,
+  and nobody else does. It's the first three steps of his dance, or both if it has only two, as far
+  as his remaining energy pays for them. It has no steps if he ran out during the dance.
+- **An encore changes no match, nest or craze.** A female chooses by the dances alone. Whatever the
+  encores, she gets the same number of nests, and the slab has the same count of steps and craze.
+  That the very same chicks hatch is only tested.
 - **A chick's father is the male whom its mother chose.** Holding a spring hatches one son and one
   daughter from each nest, and nobody else. They find a full basket and the surfaces that were left.
 - **A son's dance comes from his parents' dances,** in the way that his label says. It's his
@@ -133,34 +135,36 @@ These are proved for every flock. The claims are in site/src/rules, unless it sa
   phrase is her mother's and one her father's, each with at most one step changed, added or dropped.
 - **All eight nests are shared out in turn.** The best fed female goes first, then the most
   impressed, then the leftmost. Each takes one nest and another for each berry, until none are left.
-  So she never has fewer than one who ate less, and if no female ate, each has one.
+  So a female never has fewer nests than one who ate less, and if none ate, each has one.
 - **A chore changes only what it's for.** Giving or taking back a berry changes that animal's meal
   and nothing else, and only a full stomach or an empty basket stops a feeding. Laying a surface
   changes only that patch. Moving males never loses or doubles one, or reorders the others. The
   flock never eats more than the basket held.
 - **"Feed the dancers" lets every dancer finish,** unless he's full or the basket is empty. It feeds
-  nobody else, takes nothing back and gives no dancer more than he needs. None whom it feeds ends up
-  more than a berry ahead of one who's still short.
+  nobody else, takes nothing back and gives no dancer more than his dance needs, so it doesn't feed
+  for an encore. No dancer whom it feeds ends up more than a berry ahead of one who's still short.
 - **Berries eaten, paid for welcomes and left total 20,** and none is negative.
-- **A welcome changes only its own place.** It's refused, with nothing changed, just when the basket
-  and that meal come to less than 4, or the wanderer is already in the flock. Sending one back
-  returns its 4 berries and its meal, and puts whoever stepped aside where it stood, unfed. No other
-  chore changes who stepped aside.
-- **Only the flock takes part.** Whoever stepped aside, or isn't in it, doesn't dance, choose or
-  have a chick. A spring's record has just the welcomes that stood, and every chick is flock-born.
-- **A pair waits in every spring but the first,** and no chore or call changes it. A valley's dance
-  is its figure repeated to six steps, and its phrases are steps 1 to 3 and 2 to 4.
+- **A welcome changes only its own place.** It's refused, with nothing changed, if the basket and
+  the replaced animal's meal come to less than 4 berries, or the wanderer is already in the flock.
+  Nothing else refuses it. Sending a wanderer back returns its 4 berries and its meal, and whoever
+  stepped aside takes its place, unfed. No other chore changes who stepped aside.
+- **Only the flock takes part.** Whoever stepped aside or was left waiting doesn't dance, choose or
+  have a chick. A slab records the welcomes that weren't undone, and every chick is flock-born.
+- **A pair waits in every spring but the first,** and no chore or call changes the pair that's
+  waiting. Their dance is their craze's loop, repeated to six steps, and their phrases are its steps
+  1 to 3 and 2 to 4.
 - **A call brings its pair three springs on,** and is then over. Calling another valley starts the
-  wait again, and calling or canceling changes nothing but the call. Telling which spring the page
-  is showing is only tested.
+  wait again, and calling or canceling changes nothing but the call. Which spring a call counts from
+  during a dance or a replay is only tested.
 - **No two males of a flock share a name,** and nor do two females. No chick shares one with the
   pair that's waiting when it hatches.
 - **Every game that this build saves reads back as the same game.** That's proved of its JSON text.
 - **Only two functions write the save** (site/src/app.stet). One makes the moves, and one replaces
-  an unreadable save. That one, and starting over, are only called after a yes in a dialog. A chore
-  is given only the ground, and a call leaves the stack alone, so only holding a spring and starting
-  over can change it.
-- **Holding a spring and finding the admirers' spots can't panic** (the latter in site/src/scene).
+  an unreadable save. A chore is given only the ground, and not the stack. That the buttons for a
+  call or a spring keep the earlier slabs is only tested.
+- **Starting over, or replacing an unreadable save, needs a yes in a dialog** (site/src/app.stet).
+  Any yes since the button was pressed counts, so the proof doesn't cover "New flock" asking again.
+- **Holding a spring can't crash,** and nor can finding the admirers' spots (site/src/scene).
 
 The proofs take some of Stet's library on trust, along with its experimental model of a page.
 
@@ -182,7 +186,7 @@ were only carried. None of the three affects a later spring.
 
 These are only tested.
 
-- The figures that those rules use: each step's cost, a berry's energy and who can see which patch.
+- The numbers that those rules use: each step's cost, a berry's energy and who can see which patch.
 - How often each change to a dance or a phrase turns up, that chicks get their places by lot, and
   that each game and each year has its own luck.
 - That the dancers act out their tracks, and that the marks, slabs, lists and scores show them.
