@@ -3,6 +3,7 @@ import json
 import test_tabs { BrowserTab, TestColor, css, open_tab, wait }
 import ./rules/game { Game }
 import ./rules/helpers { sample_game }
+import ./scene/geometry { Point }
 
 pub fn open_game(game: Game) -> BrowserTab {
   tab = open_tab("/")
@@ -54,3 +55,28 @@ pub fn drag(tab: BrowserTab, path: [(F64, F64)]) {
 }
 
 pub fn order(tab: BrowserTab) -> Text { tab.texts(css(".notebook h3")).join(" ") }
+
+pub fn save_of(tab: BrowserTab) -> Text { tab.stored(:local, "dancing-ground") else "" }
+
+// The point of the window that's this share of the way across an element, and halfway down it.
+pub fn spot_on(tab: BrowserTab, target: Str, share: F64 = 0.5) -> Point {
+  box = tab.bounding_box(target)
+  Point(box.x + box.width * share, box.y + box.height / 2.0)
+}
+
+pub type Stroke = click | double_click | tap
+
+// Presses whatever is at this point of the window by now.
+pub fn press_at(tab: BrowserTab, spot: Point, stroke: Stroke) {
+  page = tab.bounding_box(css("html"))
+  (x, y) = (spot.x - page.x, spot.y - page.y)
+  if stroke == :tap {
+    tab.finger_down(css("html"), x, y)
+    return tab.finger_up()
+  }
+
+  tab.point_at(css("html"), x, y)
+  if stroke == :double_click { return tab.double_click(css("html")) }
+  tab.pointer_down()
+  tab.pointer_up()
+}
