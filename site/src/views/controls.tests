@@ -1,5 +1,8 @@
+import json
+import random
 import test_tabs { BrowserTab, css, wait }
-import ../pages { open_sample, pass_a_spring, press_at, spot_on }
+import ../pages { open_sample, pass_a_spring, press_at, save_of, spot_on }
+import ../rules/game { Game }
 
 with test_tabs
 
@@ -43,4 +46,55 @@ test "a second Enter on the way back from a replay leaves the flock waiting" {
   press_quickly(tab, "enter", 2)
   expect tab.texts(css(".year")) == ["Spring 2"] and tab.is_visible("Let them dance")
   expect tab.count(css(".edge")) == 1
+}
+
+type Means = enter | space | mouse | finger
+
+// Presses a button by any means, and holds it for up to a second if it acts as it's let go.
+fn press_somehow(tab: BrowserTab, target: Str, edit rng: random.Rng) {
+  (means, held) = (Means.all[rng.below(Means.all.size)], Duration.from_ms(rng.below(1000)))
+  match means {
+    :enter => tab.press_in(target, "enter")
+    :space => {
+      tab.focus(target)
+      tab.key_down("space")
+      wait(held)
+      tab.key_up("space")
+    }
+    :mouse => {
+      tab.hover(target)
+      tab.pointer_down()
+      wait(held)
+      tab.pointer_up()
+    }
+    :finger => tab.tap(target)
+  }
+}
+
+// The bursts are drawn from a seed and share a tab, since 200 generated tabs take too long.
+test "no burst of presses that brings the flock back holds a spring, and a press after it does" {
+  set_time_limit(120s)
+  var rng = random.new(each(1, 2, 3))
+  buttons: List<Text> = ["Let them dance", "Run 10 springs"]
+  tab = open_sample()
+  tab.click("Let them dance")
+  for held in 1..=6 {
+    if tab.is_visible("Skip to the matches") { tab.click("Skip to the matches") }
+    if rng.below(2) == 0 {
+      for label in ["Watch again", "Skip to the matches"] { tab.click(label) }
+    }
+
+    saved = save_of(tab)
+    press_somehow(tab, css("#next"), edit rng)
+    for _ in 0..=rng.below(5) {
+      wait(Duration.from_ms(rng.below(500)))
+      press_somehow(tab, buttons[rng.below(2)], edit rng)
+      expect tab.is_visible("Let them dance") and save_of(tab) == saved
+    }
+
+    wait(501ms)
+    tab.press_in(buttons[rng.below(2)], "enter")
+    if tab.is_visible("Stop here") { tab.click("Stop here") }
+    expect json.decode<Game>(save_of(tab)).springs.size == held + 1
+  }
 }
