@@ -33,6 +33,18 @@ The stack comes back if a later visit can read it, and "Save this flock instead"
 Tabs share one game. One that has missed another's spring or fresh start drops its next move, and
 shows the new flock. "New flock" asks again if the game moved on while its question was open.
 
+## Presses
+
+- **A pause after the eggs.** For half a second after "Hatch the eggs" or "Back to the flock", no
+  press holds a spring, by key, mouse or finger. One that begins in that time is ignored, and starts
+  the half second again. Feeding, staging and skipping don't wait.
+- **A double click takes one step** of a spring. Only the first click of a double or triple click
+  can hold a spring or press "Feed the dancers".
+
+These must always hold.
+
+- A burst of quick presses that hatches the eggs or leaves a replay never holds a spring.
+
 ## Wanderers
 
 - **Who comes.** In every spring but the first, a male and a female wait at the edge of the ground,
@@ -164,6 +176,8 @@ page shows the result, is only tested.
   call or a spring keep the earlier slabs is only tested.
 - **Starting over, or replacing an unreadable save, needs a yes in a dialog** (site/src/app.stet).
   Any yes since the button was pressed counts, so the proof doesn't cover "New flock" asking again.
+- **No button holds a spring unless the pause after the eggs allows it** (site/src/app.stet). When
+  that pause starts and ends is only tested.
 - **Holding a spring can't crash,** and nor can finding the admirers' spots (site/src/scene).
 
 The proofs take some of Stet's library on trust, along with its experimental model of a page.
@@ -242,7 +256,7 @@ A test runs a spring with the sound on, but nothing checks how it sounds.
 
 In site/src, rules/ is the game, scene/ works out each frame, paint/ draws on canvases, and views/
 has the markup. The state is beside app.stet: keeper.stet has the save, theater.stet the spring
-that's playing, and hand.stet the pointer.
+that's playing, pause.stet the pause after it, and hand.stet the pointer.
 
 A saved spring is checked against the rules as it's read. So a change to the steps' costs, the
 scoring, the lookouts, a berry's energy, a welcome's price, a call's wait, an encore's steps or the

@@ -1,6 +1,7 @@
 import widgets/dialog
 import widgets/toasts
 import ./keeper
+import ./pause
 import ./theater
 import ./views/controls { Controls }
 import ./views/crazes { FieldGuide, YearPlaque }
@@ -24,6 +25,9 @@ claim never uses keeper.change except [
 
 claim before keeper.replace_unreadable_save() { dialog.confirm returned true }
 claim before keeper.start_over(_) { dialog.confirm returned true }
+
+// No button holds a spring without asking whether the pause after the last one is over.
+claim before keeper.hold_spring(_) { pause.allows_spring returned true }
 
 view Page() {
   <main>

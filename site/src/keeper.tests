@@ -1,6 +1,6 @@
 import json
 import test_tabs { BrowserTab, css, wait }
-import ./pages { open_game, open_sample, pass_a_spring }
+import ./pages { open_game, open_sample, pass_a_spring, wait_out_the_pause }
 import ./rules/helpers { checksum, sample_game, sample_ground, visited, welcomed, without_encores }
 import ./scene/layout
 
@@ -255,7 +255,9 @@ test "a save of 40 springs from before wanderers opens with a pair, and plays on
   tab.click("Instead of {game.ground.males[0].name} · The Mound")
   for label in ["Send Gust back", "Run 10 springs"] { tab.click(label) }
   wait(3s)
-  for label in ["Hatch the eggs", "Run 10 springs"] { tab.click(label) }
+  tab.click("Hatch the eggs")
+  wait_out_the_pause()
+  tab.click("Run 10 springs")
   wait(4500ms)
   tab.click("Stop here")
   expect tab.texts(css(".face h3")) == ["Slab 50"]

@@ -28,8 +28,12 @@ pub fn beads(tab: BrowserTab, selector: Str) -> List<Text> {
   tab.texts(css("{selector} .beads")).map(text => text.replace(" ", ""))
 }
 
+// No spring can be held for half a second after the flock comes back.
+pub fn wait_out_the_pause() { wait(501ms) }
+
 pub fn pass_a_spring(tab: BrowserTab) {
   for label in ["Let them dance", "Skip to the matches", "Hatch the eggs"] { tab.click(label) }
+  wait_out_the_pause()
 }
 
 // The step whose color this is, or "." for any other color.

@@ -1,24 +1,32 @@
 // The bar under the ground, which says what's going on and offers what to do next.
 import icons { Icon }
 import ../keeper
+import ../pause
 import ../rules/patches { Patch }
 import ../scene/show { Act }
 import ../theater
 import ./words { favorite_line, valley_name }
 
 pub view Controls() {
-  <div class="controls">
+  <div
+    class="controls"
+    on.pointerdown={pause.note_press(event.time_stamp)}
+    on.keydown={if not event.repeat { pause.note_press(event.time_stamp) }}
+  >
     <p role="status"><Status/></p>
     if theater.playing is none {
-      <button disabled={keeper.ground.neediest() is none} on.click={keeper.feed_dancers()}>
+      // In a narrow window, this comes under the second half of a double click on the eggs.
+      <button
+        disabled={keeper.ground.neediest() is none}
+        on.click={if event.click_count < 2 { keeper.feed_dancers() }}
+      >
         "Feed the dancers"
       </button>
-      <button on.click={hurry()}>
+      <button on.click={hurry(event)}>
         <Icon name={icons.fast_forward}/>"Run {theater.years_to_hurry} springs"
       </button>
     }
-    // A spring can't be undone, so the second half of a double click mustn't start one.
-    <button id="next" class="primary" on.click={if event.click_count != 2 { go_on() }}>
+    <button id="next" class="primary" on.click={go_on(event)}>
       if theater.hurry.running {
         "Stop here"
       } else {
@@ -35,18 +43,24 @@ table next_label(act: Act?, is_replay: Bool) -> Str {
   _           | _     => "Skip to the matches"
 }
 
-fn hurry() {
+fn hurry(click: PointerEvent) {
+  if not pause.allows_spring(click) { return }
   theater.hurry()
   Window.focus("next")
 }
 
-fn go_on() {
-  if theater.hurry.running { return theater.hurry.stop() }
-  match theater.act {
-    none => theater.begin_spring()
-    some(:over) => theater.close()
-    else => theater.skip_to_end()
+fn go_on(click: PointerEvent) {
+  if theater.playing is none {
+    if pause.allows_spring(click) { theater.begin_spring() }
+    return
   }
+
+  // A double click takes only one step.
+  if click.click_count == 2 { return }
+  if theater.hurry.running { return theater.hurry.stop() }
+  if theater.act != :over { return theater.skip_to_end() }
+  theater.close()
+  pause.start(click)
 }
 
 view Status() {

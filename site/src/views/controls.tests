@@ -1,8 +1,9 @@
 import json
 import random
 import test_tabs { BrowserTab, css, wait }
-import ../pages { open_sample, pass_a_spring, press_at, save_of, spot_on }
+import ../pages { drag, open_sample, order, pass_a_spring, press_at, save_of, spot_on }
 import ../rules/game { Game }
+import ../scene/geometry { Point }
 
 with test_tabs
 
@@ -97,4 +98,40 @@ test "no burst of presses that brings the flock back holds a spring, and a press
     if tab.is_visible("Stop here") { tab.click("Stop here") }
     expect json.decode<Game>(save_of(tab)).springs.size == held + 1
   }
+}
+
+test "a double click on the eggs feeds nobody, though a phone puts that button in their place" {
+  tab = open_sample()
+  tab.resize(390, 800)
+  for label in ["Let them dance", "Skip to the matches"] { tab.click(label) }
+  eggs = tab.bounding_box("Hatch the eggs")
+  spot = Point(eggs.x + 40.0, eggs.y + 4.0)
+  press_at(tab, spot, :double_click)
+  expect tab.is_visible("20 berries in the basket")
+  press_at(tab, spot, :click)
+  expect tab.is_visible("Every dancer has the energy to finish.")
+}
+
+test "the flock can be fed and staged during the pause, which is no longer for it" {
+  tab = open_sample()
+  for label in ["Let them dance", "Skip to the matches", "Hatch the eggs"] { tab.click(label) }
+  wait(300ms)
+  drag(tab, [(380.0, 490.0), (830.0, 490.0)])
+  drag(tab, [(210.0, 670.0)])
+  expect order(tab).starts_with("Ingot Knuckle Jasper")
+  expect tab.is_visible("19 berries in the basket")
+  tab.click("Feed the dancers")
+  expect tab.is_visible("Every dancer has the energy to finish.")
+  wait(201ms)
+  tab.click("Let them dance")
+  expect tab.is_visible("Skip to the matches")
+}
+
+test "an Enter that's held on the eggs holds no spring, however late it repeats" {
+  tab = open_sample()
+  for label in ["Let them dance", "Skip to the matches"] { tab.click(label) }
+  tab.key_down("enter")
+  wait(700ms)
+  tab.key_repeat("enter")
+  expect tab.is_visible("Let them dance") and tab.count(css(".edge")) == 1
 }

@@ -1,5 +1,5 @@
 import test_tabs { css }
-import ../pages { beads, open_game, open_sample, pass_a_spring }
+import ../pages { beads, open_game, open_sample, pass_a_spring, wait_out_the_pause }
 import ../rules/helpers { sample_game, sample_ground }
 
 with test_tabs
@@ -12,6 +12,7 @@ test "a craze enters the guide when its dancing ends, and stays after it has pas
   tab.click("Skip to the matches")
   expect tab.texts(css(".almanac p")) == ["Spring 1", "Dances: modest", "Craze: The Pogo New!"]
   tab.click("Hatch the eggs")
+  wait_out_the_pause()
   pass_a_spring(tab)
   expect tab.texts(css(".almanac p")) == ["Spring 3", "Dances: modest"]
   expect tab.is_visible("Field guide: 1 of 14 crazes seen")
