@@ -127,6 +127,29 @@ test "a finger can carry a male sideways" {
   expect order(tab) == "Ash Cinder Basalt Dash Ember Flint Gravel Hob"
 }
 
+// A finger goes straight from one point of the picture to another. Returns whether the page moved.
+fn swipe(tab: BrowserTab, from: Point, to: Point) -> Bool {
+  before = tab.bounding_box(css("#ground"))
+  scale = before.width / 1200.0
+  tab.finger_down(css("#ground"), from.x * scale, from.y * scale)
+  tab.finger_move(css("#ground"), to.x * scale, to.y * scale)
+  tab.finger_up()
+  tab.bounding_box(css("#ground")).y != before.y
+}
+
+test "on a phone, a finger carries a male straight down or up, and the page stays still" {
+  tab = open_sample()
+  tab.resize(390, 640)
+  (wings, nook, ring) = (Point(395.0, 235.0), Point(198.0, 310.0), Point(395.0, 490.0))
+  expect not swipe(tab, wings, ring)
+  expect order(tab) == "Ash Flint Cinder Dash Ember Basalt Gravel Hob"
+  expect not swipe(tab, nook, ring)
+  expect order(tab) == "Ash Dash Cinder Flint Ember Basalt Gravel Hob"
+  expect not swipe(tab, ring, nook)
+  expect order(tab) == "Ash Flint Cinder Dash Ember Basalt Gravel Hob"
+  expect tab.is_visible("20 berries in the basket")
+}
+
 // Whether anything but the landscape is painted on the line between two points of the picture.
 fn is_crossed(tab: BrowserTab, from: Point, to: Point) -> Bool {
   scale = tab.bounding_box(css("#ground")).width / 1200.0
