@@ -1,14 +1,17 @@
 import json
 import test_tabs { BrowserTab, css, wait }
 import ../pages {
-  drag, ground_color, letter_of, open_game, open_sample, order, pass_a_spring, point,
+  drag, ground_color, letter_of, open_game, open_sample, order, pass_a_spring, point, save_of,
 }
+import ../rules/animals { Sex }
 import ../rules/ground { Ground }
 import ../rules/helpers {
   fed, like_minded_ground, nearly_eaten_ground, sample_game, sample_ground, visited,
 }
+import ../rules/patches { Patch, flock_size }
 import ../rules/spring { Spring }
 import ../scene/geometry { Point }
+import ../scene/layout
 import ../scene/show { Show }
 
 with test_tabs
@@ -148,6 +151,50 @@ test "on a phone, a finger carries a male straight down or up, and the page stay
   expect not swipe(tab, ring, nook)
   expect order(tab) == "Ash Flint Cinder Dash Ember Basalt Gravel Hob"
   expect tab.is_visible("20 berries in the basket")
+}
+
+// The middle of an animal whose feet are here.
+fn body_over(feet: Point) -> Point { feet - Point(0.0, 30.0) }
+
+fn males() -> List<Point> {
+  List.filled_by(flock_size, it => body_over(layout.male_spot(it)))
+}
+
+fn females() -> List<Point> {
+  List.filled_by(flock_size, it => body_over(layout.female_spot(it)))
+}
+
+fn wanderers() -> List<Point> { Sex.all.map(it => body_over(layout.waiting_spot(it))) }
+fn bare_edges() -> List<Point> { Patch.all.map(it => layout.center_of(it) + Point(90.0, 0.0)) }
+
+test "a finger carries every male and wanderer in every direction, with the page still" {
+  set_time_limit(120s)
+  tab = open_game(visited(sample_ground()))
+  tab.resize(390, 640)
+  tab.scroll_by(css("#ground"), 0, 50)
+  box = tab.bounding_box(css("#ground"))
+  way = each(Point(0.0, -40.0), Point(0.0, 40.0), Point(-20.0, 0.0), Point(20.0, 30.0))
+  for animal in males() + wanderers() {
+    from = animal * (box.width / 1200.0)
+    tab.finger_down(css("#ground"), from.x, from.y)
+    tab.finger_move(css("#ground"), from.x + way.x, from.y + way.y)
+    expect tab.count(css(".carrying")) == 1 and tab.bounding_box(css("#ground")) == box
+    tab.cancel_touch()
+  }
+}
+
+test "a swipe from anything else, or while a spring is playing, scrolls and changes nothing" {
+  set_time_limit(120s)
+  is_playing = each(false, true)
+  tab = open_game(visited(sample_ground()))
+  tab.resize(390, 640)
+  if is_playing { tab.click("Let them dance") }
+  saved = save_of(tab)
+  grass = Point(600.0, 560.0)
+  for from in if is_playing { males() + wanderers() } else { females() + bare_edges() + [grass] } {
+    expect swipe(tab, from, from - Point(0.0, 150.0)) and save_of(tab) == saved
+    tab.scroll_by(css("#ground"), 0, -100)
+  }
 }
 
 // Whether anything but the landscape is painted on the line between two points of the picture.
