@@ -40,6 +40,8 @@ shows the new flock. "New flock" asks again if the game moved on while its quest
   the half second again. Feeding, staging and skipping don't wait.
 - **A double click takes one step** of a spring. Only the first click of a double or triple click
   can hold a spring or press "Feed the dancers".
+- **Carrying.** A finger that starts on a male or a waiting wanderer carries it in any direction,
+  and the page stays still. A swipe from anywhere else scrolls, as does any during a spring.
 
 These must always hold.
 

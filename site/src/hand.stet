@@ -25,11 +25,14 @@ pub live hovered: Target? = if @position is some(position) and theater.playing i
   none
 }
 
-pub live carried: Role? = match @press {
-  some(Press { target: :animal(:male(place)), has_moved: true, .. }) => Role.member(:male(place))
-  some(Press { target: :waiting(sex), has_moved: true, .. }) => Role.waiting(sex)
+// Whoever will be carried if the press moves.
+pub live held: Role? = match @press?.target {
+  some(:animal(:male(place))) => Role.member(:male(place))
+  some(:waiting(sex)) => Role.waiting(sex)
   else => none
 }
+
+pub live carried: Role? = if @press?.has_moved == true { @held } else { none }
 
 pub fn press_down(event: PointerEvent) {
   if event.button != 0 or @press is not none { return }

@@ -13,7 +13,7 @@ canvas {
   height: 100%;
 }
 
-/* A finger that starts sideways carries a male, and one that starts up or down scrolls. */
+/* A finger that starts up or down scrolls, unless stage.stet finds it on someone to carry. */
 #ground { touch-action: pan-y pinch-zoom; }
 
 .over-target { cursor: pointer; }

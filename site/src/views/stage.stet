@@ -55,8 +55,8 @@ pub view Stage(children: view()) {
       on.pointerup={hand.release(event)}
       on.pointercancel={hand.let_go()}
       on.pointerleave={hand.let_go()}
-      // A wanderer may be carried straight up or down, which would otherwise scroll the page.
-      on.touchstart={if hand.hovered is some(:waiting(_)) { event.prevent_default() }}
+      // An animal may be carried straight up or down, which would otherwise scroll the page.
+      on.touchstart={if hand.held is not none { event.prevent_default() }}
     ></canvas>
     children()
   </div>
