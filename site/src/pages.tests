@@ -72,15 +72,17 @@ pub type Stroke = click | double_click | tap
 
 // Presses whatever is at this point of the window by now.
 pub fn press_at(tab: BrowserTab, spot: Point, stroke: Stroke) {
-  page = tab.bounding_box(css("html"))
-  (x, y) = (spot.x - page.x, spot.y - page.y)
+  // Only a dialog can be reached while it's open, and its backdrop is a part of it.
+  surface = if tab.count(css("dialog")) > 0 { css("dialog") } else { css("html") }
+  box = tab.bounding_box(surface)
+  (x, y) = (spot.x - box.x, spot.y - box.y)
   if stroke == :tap {
-    tab.finger_down(css("html"), x, y)
+    tab.finger_down(surface, x, y)
     return tab.finger_up()
   }
 
-  tab.point_at(css("html"), x, y)
-  if stroke == :double_click { return tab.double_click(css("html")) }
+  tab.point_at(surface, x, y)
+  if stroke == :double_click { return tab.double_click(surface) }
   tab.pointer_down()
   tab.pointer_up()
 }
