@@ -40,12 +40,17 @@ shows the new flock. "New flock" asks again if the game moved on while its quest
   the half second again. Feeding, staging and skipping don't wait.
 - **A double click takes one step** of a spring. Only the first click of a double or triple click
   can hold a spring or press "Feed the dancers".
+- **Closing something.** When a click or a tap closes a dialog, a menu or a toast, the rest of its
+  double or triple click does nothing, on the ground or on any button. That's each press within half
+  a second and 30 pixels of the last, or that the browser counts with it. A click beside an open
+  menu only closes it. Quick clicks that begin on the ground all count.
 - **Carrying.** A finger that starts on a male or a waiting wanderer carries it in any direction,
   and the page stays still. A swipe from anywhere else scrolls, as does any during a spring.
 
 These must always hold.
 
 - A burst of quick presses that hatches the eggs or leaves a replay never holds a spring.
+- A press changes the ground only if it was aimed at the ground.
 
 ## Wanderers
 
@@ -258,7 +263,8 @@ A test runs a spring with the sound on, but nothing checks how it sounds.
 
 In site/src, rules/ is the game, scene/ works out each frame, paint/ draws on canvases, and views/
 has the markup. The state is beside app.stet: keeper.stet has the save, theater.stet the spring
-that's playing, pause.stet the pause after it, and hand.stet the pointer.
+that's playing, pause.stet the pause after it, hand.stet the pointer, and double_clicks.stet the
+clicks that close something.
 
 A saved spring is checked against the rules as it's read. So a change to the steps' costs, the
 scoring, the lookouts, a berry's energy, a welcome's price, a call's wait, an encore's steps or the

@@ -1,5 +1,6 @@
 import widgets/dialog
 import widgets/toasts
+import ./double_clicks
 import ./keeper
 import ./pause
 import ./theater
@@ -30,7 +31,11 @@ claim before keeper.start_over(_) { dialog.confirm returned true }
 claim before keeper.hold_spring(_) { pause.allows_spring returned true }
 
 view Page() {
-  <main>
+  <main
+    on.pointerdown={double_clicks.watch(event)}
+    on.mousedown={double_clicks.watch(event)}
+    on.pointerup={double_clicks.release(event)}
+  >
     <Masthead/>
     if keeper.save_is_unreadable { <UnreadableSave/> }
     <div class="arena">

@@ -1,5 +1,6 @@
 // What the pointer does on the ground: it feeds an animal, carries one or resurfaces a patch.
 import widgets/toasts
+import ./double_clicks
 import ./keeper
 import ./rules/animals { Who }
 import ./rules/wanderers { welcome_price }
@@ -56,7 +57,7 @@ pub fn release(event: PointerEvent) {
   ended = @press else return
   if ended.pointer_id != event.id { return }
   if not ended.has_moved {
-    tap(ended.target)
+    if not double_clicks.is_stray { tap(ended.target) }
   } else if @carried is some(role)
       and landing_at(point_of(event), keeper.ground, role.sex()) is some(to) {
     if role is :member(:male(from)) { keeper.swap_males(from, to) }
