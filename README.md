@@ -37,7 +37,8 @@ shows the new flock. "New flock" asks again if the game moved on while its quest
 
 - **A pause after the eggs.** For half a second after "Hatch the eggs" or "Back to the flock", no
   press holds a spring, by key, mouse or finger. One that begins in that time is ignored, and starts
-  the half second again. Feeding, staging and skipping don't wait.
+  the half second again. So does another in the same place under the ground, whatever it lands on.
+  Feeding, staging and skipping don't wait.
 - **A double click takes one step** of a spring. Only the first click of a double or triple click
   can hold a spring or press "Feed the dancers".
 - **Closing something.** When a click or a tap closes a dialog, a menu or a toast, the rest of its

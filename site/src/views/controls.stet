@@ -12,10 +12,11 @@ pub view Controls() {
     class="controls"
     on.pointerdown={pause.note_press(event.time_stamp)}
     on.keydown={if not event.repeat { pause.note_press(event.time_stamp) }}
+    on.pointerup={pause.note_release(event)}
   >
     <p role="status"><Status/></p>
     if theater.playing is none {
-      // In a narrow window, this comes under the second half of a double click on the eggs.
+      // In a narrow window, this comes under the rest of a triple tap on the eggs.
       <button
         disabled={keeper.ground.neediest() is none}
         on.click={if event.click_count < 2 { keeper.feed_dancers() }}

@@ -135,3 +135,19 @@ test "an Enter that's held on the eggs holds no spring, however late it repeats"
   tab.key_repeat("enter")
   expect tab.is_visible("Let them dance") and tab.count(css(".edge")) == 1
 }
+
+test "the second half of a double tap starts the pause again, though its click never comes" {
+  tab = open_sample()
+  tab.resize(390, 800)
+  for label in ["Let them dance", "Skip to the matches"] { tab.click(label) }
+  eggs = tab.bounding_box("Hatch the eggs")
+
+  // "Run 10 springs" comes under the finger.
+  for _ in 0..2 {
+    press_at(tab, Point(eggs.x + eggs.width - 40.0, eggs.y + 4.0), :tap)
+    wait(300ms)
+  }
+
+  tab.press_in("Let them dance", "enter")
+  expect tab.is_visible("Let them dance") and tab.count(css(".edge")) == 1
+}
