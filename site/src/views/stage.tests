@@ -197,6 +197,34 @@ test "a swipe from anything else, or while a spring is playing, scrolls and chan
   }
 }
 
+// A press at a point of the picture, which slides this many pixels of the screen before it ends.
+fn slip(tab: BrowserTab, from: Point, pixels: Point, is_finger: Bool = true) {
+  start = from * (tab.bounding_box(css("#ground")).width / 1200.0)
+  end = start + pixels
+  if is_finger {
+    tab.finger_down(css("#ground"), start.x, start.y)
+    tab.finger_move(css("#ground"), end.x, end.y)
+    return tab.finger_up()
+  }
+
+  tab.point_at(css("#ground"), start.x, start.y)
+  tab.pointer_down()
+  tab.point_at(css("#ground"), end.x, end.y)
+  tab.pointer_up()
+}
+
+test "on a phone, a tap that slips 8 pixels feeds a dinosaur or lays sand, and moves nobody" {
+  tab = open_sample()
+  tab.resize(each(390, 320), 640)
+  for pixels in [Point(8.0, 0.0), Point(0.0, 8.0)] { slip(tab, Point(380.0, 490.0), pixels) }
+  for from in [Point(210.0, 670.0), Point(930.0, 520.0)] { slip(tab, from, Point(-8.0, 0.0)) }
+  expect tab.texts(css(".feeder .berries")).join("") == "02000000"
+  expect order(tab) == "Ash Basalt Cinder Dash Ember Flint Gravel Hob"
+  expect tab.value("Surface of East Ring") == "sand"
+  tab.click("Females and tastes")
+  expect tab.texts(css(".feeder .berries")).join("") == "01000000"
+}
+
 // Whether anything but the landscape is painted on the line between two points of the picture.
 fn is_crossed(tab: BrowserTab, from: Point, to: Point) -> Bool {
   scale = tab.bounding_box(css("#ground")).width / 1200.0
