@@ -225,6 +225,20 @@ test "on a phone, a tap that slips 8 pixels feeds a dinosaur or lays sand, and m
   expect tab.texts(css(".feeder .berries")).join("") == "01000000"
 }
 
+test "at any width, a press is a tap up to 10 pixels or 16 of the picture's units, and not beyond" {
+  set_time_limit(120s)
+  (across, is_finger) = (each(320, 600, 940, 1366, 2400), each(false, true))
+  tab = open_sample()
+  tab.resize(across, across * 2 / 3 + 400)
+  furthest = max(10.0, 15.9 * tab.bounding_box(css("#ground")).width / 1200.0)
+  for at, way in [Point(1.0, 0.0), Point(0.0, -1.0), Point(-0.6, 0.8)] {
+    for pixels in [furthest, furthest + 2.0] {
+      slip(tab, Point(380.0, 490.0), way * pixels, is_finger: is_finger)
+      expect tab.texts(css(".feeder .berries"))[1] == "{at + 1}"
+    }
+  }
+}
+
 // Whether anything but the landscape is painted on the line between two points of the picture.
 fn is_crossed(tab: BrowserTab, from: Point, to: Point) -> Bool {
   scale = tab.bounding_box(css("#ground")).width / 1200.0
