@@ -45,6 +45,8 @@ shows the new flock. "New flock" asks again if the game moved on while its quest
   double or triple click does nothing, on the ground or on any button. That's each press within half
   a second and 30 pixels of the last, or that the browser counts with it. A click beside an open
   menu only closes it. Quick clicks that begin on the ground all count.
+- **A tap may slip.** A press on the ground is a tap if it moves no more than 10 pixels, or a 75th of
+  the ground's width if that's more, unless the browser has begun to scroll.
 - **Carrying.** A finger that starts on a male or a waiting wanderer carries it in any direction,
   and the page stays still. A swipe from anywhere else scrolls, as does any during a spring.
 

@@ -11,8 +11,10 @@ import ./scene/targets { Target, landing_at, target_at }
 import ./theater
 import ./views/words { offer_line }
 
-// A press that moves further than this is a drag, and not a click.
+// A press is a drag, and not a click, once it has moved further than both of these. The first is in
+// the picture's units, which are too small on a phone, and the second in the screen's pixels.
 const slop = 16.0
+const slop_pixels = 10.0
 
 type Press { pointer_id: Int, target: Target, start: Point, has_moved: Bool = false }
 
@@ -46,8 +48,9 @@ pub fn move(event: PointerEvent) {
   point = point_of(event)
   if edit @press is some(press) {
     if press.pointer_id != event.id { return }
-    gap = point - press.start
-    if gap.x.hypot(gap.y) > slop { press.has_moved = true }
+    gap = point.distance(press.start)
+    pixels = (gap * event.width / layout.width).round()
+    if gap > slop and pixels > slop_pixels { press.has_moved = true }
   }
 
   @position = point
