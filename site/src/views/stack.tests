@@ -204,3 +204,19 @@ test "a slab has the encore's marks after the dance's, even after the longest" {
   expect tracks_on_face(tab, longest: marks.size, places: marks.size + 1) == expected
   expect tracks_on_edge(tab, 1, longest: marks.size) == expected
 }
+
+test "the link under the ground opens the slab that it names, in a replay too" {
+  set_time_limit(120s)
+  tab = open_sample()
+  for _ in 0..2 { pass_a_spring(tab) }
+  for label in ["Let them dance", "Skip to the matches", "Slab 1", "slab 3 of your stack"] {
+    tab.click(label)
+  }
+
+  expect tab.texts(css(".face h3")) == ["Slab 3"]
+  for label in ["Slab 1", "Watch again", "Skip to the matches", "Slab 2", "slab 1 of your stack"] {
+    tab.click(label)
+  }
+
+  expect tab.texts(css(".face h3")) == ["Slab 1"]
+}
