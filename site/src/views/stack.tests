@@ -220,3 +220,20 @@ test "the link under the ground opens the slab that it names, in a replay too" {
 
   expect tab.texts(css(".face h3")) == ["Slab 1"]
 }
+
+test "whichever spring is showing and slab is open, the link goes to the stack with its own open" {
+  set_time_limit(120s)
+  var game = sample_game()
+  for _ in 0..3 { game.hold_spring() }
+  tab = open_game(game)
+  for shown in 1..=3 {
+    for label in ["Slab {shown}", "Watch again", "Skip to the matches"] { tab.click(label) }
+    for picked in 1..=3 {
+      tab.click("Slab {picked}")
+      tab.press_in("slab {shown} of your stack", "enter")
+      expect tab.texts(css(".face h3")) == ["Slab {shown}"]
+      expect tab.texts(css(".edge[aria-pressed=true] b")) == ["{shown}"]
+      expect 0.0 <= tab.bounding_box(css("#stack")).y.round() < 50.0
+    }
+  }
+}
