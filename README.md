@@ -49,6 +49,7 @@ shows the new flock. "New flock" asks again if the game moved on while its quest
   the ground's width if that's more, unless the browser has begun to scroll.
 - **Carrying.** A finger that starts on a male or a waiting wanderer carries it in any direction,
   and the page stays still. A swipe from anywhere else scrolls, as does any during a spring.
+- **The link to a slab,** under the ground, goes to the stack and opens the slab that it names.
 
 These must always hold.
 

@@ -1,5 +1,6 @@
 // The bar under the ground, which says what's going on and offers what to do next.
 import icons { Icon }
+import ../history
 import ../keeper
 import ../pause
 import ../rules/patches { Patch }
@@ -82,7 +83,9 @@ view Status() {
         <small>"This browser couldn’t save the ground."</small>
       } else {
         <small>
-          "The ground is saved as " <a href="#stack">"slab {playing.year} of your stack"</a> "."
+          "The ground is saved as "
+          <a href="#stack" on.click={history.open_slab(playing.year)}>"slab {playing.year} of your stack"</a>
+          "."
         </small>
       }
       if not theater.is_replay and keeper.arrival is some(valley) {

@@ -33,23 +33,14 @@ pub view Stack() {
 }
 
 view Slabs() {
-  var picked: Int? = none
-  live open_year = min(@picked else history.slab_count, history.slab_count)
-
-  task open_each_new_slab {
-    restart on history.slab_count
-
-    @picked = none
-  }
-
   <div class="quarry">
     <div class="pile" role="group" aria-label="Slabs, newest first">
       for year in reverse 1..=history.slab_count row_height 36 {
-        <Edge year={year} is_open={year == @open_year} on.pick={@picked = year}/>
+        <Edge year={year} is_open={year == history.open_year} on.pick={history.open_slab(year)}/>
       }
     </div>
-    if keeper.springs.get(@open_year - 1) is some(spring) {
-      <Face key={@open_year} year={@open_year} spring={spring}/>
+    if keeper.springs.get(history.open_year - 1) is some(spring) {
+      <Face key={history.open_year} year={history.open_year} spring={spring}/>
     }
   </div>
 }
