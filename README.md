@@ -105,11 +105,6 @@ These must always hold.
   and matches that they gave before there were encores.
 - A spring that's already in the stack never changes, so one from before encores has none.
 
-**A question for the owner: should an encore be free?** The brief says that a male stops when his
-energy runs out, so for now it isn't. That matters most in "Run 10 springs", where the dances soon
-outgrow the basket. In 200 games run for 30 springs, 10% of the favorites gave a whole encore, 19%
-part of one and 71% none.
-
 ## Limits
 
 The owner has accepted these.
@@ -121,6 +116,7 @@ The owner has accepted these.
 - The keyboard has no shortcuts. "Watch again" is a Tab away for each older slab, and only the
   pointer lights up a female's phrases in the dances.
 - The game is played unsaved while its save is unreadable.
+- Most favorites give no encore unless they're fed for one.
 - Admirers line up at the front if they find no room.
 - Reading a save doesn't check a slab's ties, descent or names.
 
