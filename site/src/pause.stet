@@ -28,8 +28,8 @@ pub fn allows_spring(click: PointerEvent) -> Bool {
 
 pub fn note_press(time_stamp: F64) { @pressed_at = time_stamp }
 
-// A burst goes on even if no button hears of this press. It may fall between two, and Stet drops the
-// second click in one place if another button has come under it.
+// A burst goes on even if no button hears of this press. It may fall between two, and Stet drops
+// the second click in one place if another button has come under it.
 pub fn note_release(event: PointerEvent) {
   is_in_place = Point(event.client_x, event.client_y).distance(@spot) <= fingertip
   if is_in_place and began_in_pause(event) { start(event) }

@@ -84,7 +84,9 @@ view Status() {
       } else {
         <small>
           "The ground is saved as "
-          <a href="#stack" on.click={history.open_slab(playing.year)}>"slab {playing.year} of your stack"</a>
+          <a href="#stack" on.click={history.open_slab(playing.year)}>
+            "slab {playing.year} of your stack"
+          </a>
           "."
         </small>
       }
