@@ -44,9 +44,10 @@ shows the new flock. "New flock" asks again if the game moved on while its quest
 - **Closing something.** When a click or a tap closes a dialog, a menu or a toast, the rest of its
   double or triple click does nothing, on the ground or on any button. That's each press within half
   a second and 30 pixels of the last, or that the browser counts with it. A click beside an open
-  menu only closes it. Quick clicks that begin on the ground all count.
-- **A tap may slip.** A press on the ground is a tap if it moves no more than 10 pixels, or a 75th of
-  the ground's width if that's more, unless the browser has begun to scroll.
+  menu only closes it. Quick clicks that begin on the ground all count. A patch's list of surfaces
+  is the browser's own, and the page doesn't hear the click that closes it.
+- **A tap may slip.** A press on the ground is a tap if it moves no more than 10 pixels, or a 75th
+  of the ground's width if that's more, unless the browser has begun to scroll.
 - **Carrying.** A finger that starts on a male or a waiting wanderer carries it in any direction,
   and the page stays still. A swipe from anywhere else scrolls, as does any during a spring.
 - **The link to a slab,** under the ground, goes to the stack and opens the slab that it names.
@@ -227,6 +228,8 @@ These are only tested.
 - That wanderers are marked on the ground, in the lists, in the stack and in a replay.
 - That neither the waiting pair nor the year's plaque hides a dinosaur or a name.
 - Naming the craze.
+- That a burst of presses holds no spring, that a click which closes something does no more, and
+  which presses tap, carry or scroll. The fingers in those tests are emulated.
 - That each control does the right chore, and the pointer, the keys, two tabs and narrow screens.
 
 A test runs a spring with the sound on, but nothing checks how it sounds.
