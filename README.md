@@ -258,9 +258,13 @@ A test runs a spring with the sound on, but nothing checks how it sounds.
 - A male wanderer who's dropped on a patch replaces its dancer.
 - Wanderers have names of their own, which are given out in turn.
 - A slab doesn't keep the wings, so a replay shows a wanderer who stayed there in their first place.
-- A tab that's still running a build from before wanderers drops the call and every record of a
-  welcome when it saves. The game still opens, but a welcomed wanderer can't then be sent back.
-  One from before encores drops every encore in the same way.
+- A craze is a loop of up to three steps, which counts only in a run that's at least three steps
+  longer than itself. The loop that fills the most of a slab is named, if it fills 40%. Of two that
+  fill the same, the one that's earlier in the field guide is named.
+- Going back to a build from before encores erases every encore at its first move, without a
+  warning. One from before wanderers also erases the call and every record of a welcome. The game
+  still opens, but a welcomed wanderer can't then be sent back. An old tab that's merely still open
+  does no harm, since its saves are refused once today's build has loaded.
 
 ## The code
 
