@@ -1,5 +1,5 @@
 import test_tabs { css, open_tab }
-import ./pages { beads, ground_color, open_game, open_sample, pass_a_spring }
+import ./pages { beads, ground_color, open_game, open_sample, open_save, pass_a_spring }
 import ./rules/helpers { sample_game }
 
 with test_tabs
@@ -41,9 +41,7 @@ test "the help gives each surface's costs, the encore and the terms for wanderer
 
 test "a damaged save is reported, and a wild flock takes its place if the keeper agrees" {
   set_time_limit(120s)
-  tab = open_sample()
-  tab.store(:local, "dancing-ground", `{"seed": 1`)
-  tab.reload()
+  tab = open_save(`{"seed": 1`)
   expect tab.has_text(css(".alert"), "couldn’t be read")
   pass_a_spring(tab)
   for label in ["Save this flock instead", "Replace it"] { tab.click(label) }

@@ -1,6 +1,9 @@
 import json
 import test_tabs { BrowserTab, css, wait }
-import ./pages { open_game, open_sample, pass_a_spring, wait_out_the_pause }
+import ./pages {
+  open_game, open_sample, open_save, pass_a_spring, put_save, save_of, saved_game,
+  wait_out_the_pause,
+}
 import ./rules/helpers { checksum, sample_game, sample_ground, visited, welcomed, without_encores }
 import ./scene/layout
 
@@ -13,15 +16,8 @@ const old_save: Str = embed "old_save.json"
 // every size of meal, every surface on every patch, and baskets that were emptied by either sex.
 const well_fed_save: Str = embed "well_fed_save.json"
 
-fn open_old_save() -> BrowserTab {
-  tab = open_sample()
-  tab.store(:local, "dancing-ground", old_save)
-  tab.reload()
-  tab
-}
-
 test "an old save opens, and its slab keeps the matches that were really made" {
-  tab = open_old_save()
+  tab = open_save(old_save)
   expect tab.count(css(".alert")) == 0 and tab.texts(css(".year")) == ["Spring 2"]
   expect tab.texts(css(".face dd small"))[0] == "Danced all 5 steps. Chosen by Alder and Elm."
   for label in ["Watch again", "Skip to the matches", "Females and tastes"] { tab.click(label) }
@@ -43,34 +39,25 @@ test "a female in an old spring walks to the male whom she really chose" {
 }
 
 test "a new spring is saved on top of an old one, which stays as it was" {
-  tab = open_old_save()
+  tab = open_save(old_save)
   pass_a_spring(tab)
-  stack = json.decode<Game>(tab.stored(:local, "dancing-ground") else "").springs
+  stack = saved_game(tab).springs
   expect stack.size == 2 and stack[0] == json.decode<Game>(old_save).springs[0]
   expect stack[0].verdicts[4].choice == :mound
 }
 
 test "an old save at the limits of the rules opens, and is written back as it was" {
-  tab = open_sample()
-  tab.store(:local, "dancing-ground", well_fed_save)
-  tab.reload()
+  tab = open_save(well_fed_save)
   expect tab.count(css(".alert")) == 0 and tab.count(css(".edge")) == 12
   expect tab.is_visible("0 berries in the basket")
   for label in ["Take a berry from Cinder", "Feed Cinder"] { tab.click(label) }
-  expect tab.stored(:local, "dancing-ground") == well_fed_save.trim()
+  expect save_of(tab) == well_fed_save.trim()
 }
 
 const unreadable_save: Str = `{"seed":1,"written_by":"a later build"}`
 
-fn open_unreadable_save() -> BrowserTab {
-  tab = open_sample()
-  tab.store(:local, "dancing-ground", unreadable_save)
-  tab.reload()
-  tab
-}
-
 test "no move touches a save that can't be read, and the wild flock can still be played" {
-  tab = open_unreadable_save()
+  tab = open_save(unreadable_save)
   for label in ["Feed Ash", "Feed Ash", "Take a berry from Ash"] { tab.click(label) }
   expect tab.is_visible("19 berries in the basket")
   tab.type("Surface of The Mound", "Moss")
@@ -81,13 +68,13 @@ test "no move touches a save that can't be read, and the wild flock can still be
   for label in ["New flock", "Start over"] { tab.click(label) }
   expect tab.texts(css(".year")) == ["Spring 1"]
   expect tab.has_text(css(".alert"), "isn’t being saved")
-  expect tab.stored(:local, "dancing-ground") == unreadable_save
+  expect save_of(tab) == unreadable_save
 }
 
 test "the stack comes back once its save can be read" {
-  tab = open_unreadable_save()
+  tab = open_save(unreadable_save)
   pass_a_spring(tab)
-  tab.store(:local, "dancing-ground", well_fed_save)
+  put_save(tab, well_fed_save)
   pass_a_spring(tab)
   tab.reload()
   expect tab.count(css(".alert")) == 0 and tab.count(css(".edge")) == 13
@@ -95,29 +82,29 @@ test "the stack comes back once its save can be read" {
 
 test "a tab that hasn't heard of an unreadable save doesn't write over it" {
   tab = open_sample()
-  tab.store(:local, "dancing-ground", unreadable_save, is_heard: false)
+  put_save(tab, unreadable_save, is_heard: false)
   tab.click("Feed Ash")
   expect tab.has_text(css(".alert"), "couldn’t be read")
-  expect tab.stored(:local, "dancing-ground") == unreadable_save
+  expect save_of(tab) == unreadable_save
 }
 
 test "a yes doesn't replace a good save that another tab wrote while the question was open" {
-  tab = open_unreadable_save()
+  tab = open_save(unreadable_save)
   tab.click("Save this flock instead")
-  tab.store(:local, "dancing-ground", old_save, is_heard: false)
+  put_save(tab, old_save, is_heard: false)
   tab.click("Replace it")
-  expect tab.stored(:local, "dancing-ground") == old_save
+  expect save_of(tab) == old_save
 }
 
 test "if there's no room to replace an unreadable save, neither flock is lost" {
-  tab = open_unreadable_save()
+  tab = open_save(unreadable_save)
   pass_a_spring(tab)
   tab.set_storage_full(true)
   for label in ["Save this flock instead", "Replace it"] { tab.click(label) }
   expect tab.has_text(css(".alert"), "couldn’t save it")
   pass_a_spring(tab)
   expect tab.texts(css(".year")) == ["Spring 3"]
-  expect tab.stored(:local, "dancing-ground") == unreadable_save
+  expect save_of(tab) == unreadable_save
 }
 
 test "a tab with moves that it couldn't save doesn't write them over an unreadable save" {
@@ -125,18 +112,18 @@ test "a tab with moves that it couldn't save doesn't write them over an unreadab
   tab.set_storage_full(true)
   tab.click("Feed Ash")
   tab.set_storage_full(false)
-  tab.store(:local, "dancing-ground", unreadable_save)
+  put_save(tab, unreadable_save)
   for label in ["Let them dance", "Skip to the matches"] { tab.click(label) }
   expect tab.texts(css(".controls small")) == ["This browser couldn’t save the ground."]
-  expect tab.stored(:local, "dancing-ground") == unreadable_save
+  expect save_of(tab) == unreadable_save
 }
 
 test "a yes to starting over doesn't wipe a stack that turned up while the question was open" {
-  tab = open_unreadable_save()
+  tab = open_save(unreadable_save)
   tab.click("New flock")
-  tab.store(:local, "dancing-ground", well_fed_save)
+  put_save(tab, well_fed_save)
   tab.click("Start over")
-  expect tab.stored(:local, "dancing-ground") == well_fed_save
+  expect save_of(tab) == well_fed_save
 
   // The keeper is asked again, about the stack that's there now.
   expect tab.has_text(css("dialog"), "now at spring 13")
@@ -147,10 +134,10 @@ test "a yes to starting over doesn't wipe a stack that turned up while the quest
 
 test "a tab that has fallen behind doesn't hold a spring for a flock that it hasn't shown" {
   tab = open_sample()
-  tab.store(:local, "dancing-ground", well_fed_save, is_heard: false)
+  put_save(tab, well_fed_save, is_heard: false)
   tab.click("Let them dance")
   expect tab.texts(css(".year")) == ["Spring 13"] and tab.is_visible("Let them dance")
-  expect tab.stored(:local, "dancing-ground") == well_fed_save
+  expect save_of(tab) == well_fed_save
 }
 
 type Move =
@@ -197,9 +184,9 @@ test "no move changes any flock but the one that was showing, and the tab then c
   newer.ground.swap_males(1, 7)
 
   tab = open_game(shown)
-  tab.store(:local, "dancing-ground", json.encode(newer), is_heard: false)
+  put_save(tab, json.encode(newer), is_heard: false)
   make_move(tab, each(Move.all))
-  expect tab.stored(:local, "dancing-ground") == json.encode(newer)
+  expect save_of(tab) == json.encode(newer)
   expect tab.texts(css(".notebook h3"))[..2] == ["Ash", "Hob"]
   expect tab.value("Surface of The Mound") == "earth"
 }
@@ -216,7 +203,7 @@ test "a call or a welcome is dropped if the flock or the pair that was showing h
   newer.call_valley(:meteor)
 
   tab = open_game(shown)
-  tab.store(:local, "dancing-ground", json.encode(newer), is_heard: false)
+  put_save(tab, json.encode(newer), is_heard: false)
   move = each(
     "Welcome Scout",
     "Send Lyra back",
@@ -225,17 +212,17 @@ test "a call or a welcome is dropped if the flock or the pair that was showing h
   )
   tab.click(move)
   if move == "Welcome Scout" { tab.click("Instead of Ash · The Mound") }
-  expect tab.stored(:local, "dancing-ground") == json.encode(newer)
+  expect save_of(tab) == json.encode(newer)
   expect not tab.has_text(css(".visitors h2"), "Pogo")
 }
 
 test "a tab that hasn't heard of a welcome doesn't pay for it again" {
   tab = open_game(visited(sample_ground()))
   newer = json.encode(visited(welcomed(sample_ground(), [:male(7)])))
-  tab.store(:local, "dancing-ground", newer, is_heard: false)
+  put_save(tab, newer, is_heard: false)
   for label in ["Welcome Scout", "Instead of Ash · The Mound"] { tab.click(label) }
   expect tab.has_text(css(".toast"), "Another tab has already welcomed that wanderer.")
-  expect tab.stored(:local, "dancing-ground") == newer and tab.is_visible("Send Scout back")
+  expect save_of(tab) == newer and tab.is_visible("Send Scout back")
 }
 
 // Both checksums are of saves that the last build without wanderers wrote, so don't remake them.
@@ -261,6 +248,5 @@ test "a save of 40 springs from before wanderers opens with a pair, and plays on
   wait(4500ms)
   tab.click("Stop here")
   expect tab.texts(css(".face h3")) == ["Slab 50"]
-  expect checksum(without_encores(tab.stored(:local, "dancing-ground") else ""))
-    == "28b30486e665e64b"
+  expect checksum(without_encores(save_of(tab))) == "28b30486e665e64b"
 }

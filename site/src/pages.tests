@@ -5,14 +5,33 @@ import ./rules/game { Game }
 import ./rules/helpers { sample_game }
 import ./scene/geometry { Point }
 
+const save_key = "dancing-ground"
+
+pub fn save_of(tab: BrowserTab) -> Text { tab.stored(:local, save_key) else "" }
+
+pub fn saved_game(tab: BrowserTab) -> Game { json.decode<Game>(save_of(tab)) }
+
+// Writes the save as another tab would. A tab that's frozen doesn't hear of it.
+pub fn put_save(tab: BrowserTab, save: Str, is_heard: Bool = true) {
+  tab.store(:local, save_key, save, is_heard: is_heard)
+}
+
 pub fn open_game(game: Game) -> BrowserTab {
   tab = open_tab("/")
   tab.set_frame_rate(5)
-  tab.store(:local, "dancing-ground", json.encode(game))
+  put_save(tab, json.encode(game))
   tab
 }
 
 pub fn open_sample() -> BrowserTab { open_game(sample_game()) }
+
+// The page finds this save as it loads.
+pub fn open_save(save: Str) -> BrowserTab {
+  tab = open_sample()
+  put_save(tab, save)
+  tab.reload()
+  tab
+}
 
 // The color at a point of the ground, in the picture's own units, as of the next frame.
 pub fn ground_color(tab: BrowserTab, x: F64, y: F64) -> Text {
@@ -59,8 +78,6 @@ pub fn drag(tab: BrowserTab, path: [(F64, F64)]) {
 }
 
 pub fn order(tab: BrowserTab) -> Text { tab.texts(css(".notebook h3")).join(" ") }
-
-pub fn save_of(tab: BrowserTab) -> Text { tab.stored(:local, "dancing-ground") else "" }
 
 // The point of the window that's this share of the way across an element, and halfway down it.
 pub fn spot_on(tab: BrowserTab, target: Str, share: F64 = 0.5) -> Point {

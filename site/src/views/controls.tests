@@ -1,8 +1,6 @@
-import json
 import random
 import test_tabs { BrowserTab, css, wait }
-import ../pages { drag, open_sample, order, pass_a_spring, press_at, save_of, spot_on }
-import ../rules/game { Game }
+import ../pages { drag, open_sample, order, pass_a_spring, press_at, save_of, saved_game, spot_on }
 import ../scene/geometry { Point }
 
 with test_tabs
@@ -96,7 +94,7 @@ test "no burst of presses that brings the flock back holds a spring, and a press
     wait(501ms)
     tab.press_in(buttons[rng.below(2)], "enter")
     if tab.is_visible("Stop here") { tab.click("Stop here") }
-    expect json.decode<Game>(save_of(tab)).springs.size == held + 1
+    expect saved_game(tab).springs.size == held + 1
   }
 }
 

@@ -1,7 +1,9 @@
 import json
 import test_tabs { BrowserTab, becomes_true, css }
-import ../pages { beads, ground_color, letter_of, open_game, open_sample, pass_a_spring }
-import ../rules/game { Game }
+import ../pages {
+  beads, ground_color, letter_of, open_game, open_sample, open_save, pass_a_spring, save_of,
+  saved_game,
+}
 import ../rules/helpers { ash_dances, fed, game_on, rings_dance, spell, visited, welcomed }
 import ../scene/layout
 import ../scene/show { Show }
@@ -51,7 +53,7 @@ test "a spring has the same encore on its slab whether it's watched, skipped or 
   tab.click("Females and tastes")
   expect tab.texts(css(".chosen")) == List<Text>.filled(8, "Ash 4")
   game.hold_spring()
-  expect tab.stored(:local, "dancing-ground") == json.encode(game)
+  expect save_of(tab) == json.encode(game)
 }
 
 test "after a reload, a replay shows the dance, the walk and then the encore" {
@@ -101,15 +103,13 @@ test "the page says when a favorite hadn't the energy for a whole encore" {
 
 test "a spring from before encores has none, on its slab or in its replay, and never gains one" {
   set_time_limit(120s)
-  tab = open_sample()
-  tab.store(:local, "dancing-ground", pre_encore_save)
-  tab.reload()
+  tab = open_save(pre_encore_save)
   pass_a_spring(tab)
   for label in ["Slab 1", "Watch again", "Skip to the matches"] { tab.click(label) }
   expect beads(tab, ".face") == ["BHHH", "SSSS", "SSSS", "SSSS", "SSSS"]
   expect tab.count(css(".encore")) == 0
 
-  spring = json.decode<Game>(tab.stored(:local, "dancing-ground") else "").springs[0]
+  spring = saved_game(tab).springs[0]
   expect pre_encore_save.contains(json.encode(spring))
   replay = Show(1, spring)
   expect replay.act_at(replay.encore_beat()) == :over

@@ -1,6 +1,8 @@
 import json
 import test_tabs { BrowserTab, css, wait }
-import ../pages { beads, ground_color, hex, letter_of, open_game, open_sample, pass_a_spring }
+import ../pages {
+  beads, ground_color, hex, letter_of, open_game, open_sample, pass_a_spring, put_save, save_of,
+}
 import ../rules/helpers {
   ash_dances, game_on, like_minded_ground, sample_game, sample_ground, scrapers, visited, welcomed,
 }
@@ -76,7 +78,7 @@ test "if another tab's spring is saved in place of this one's, the slab shows th
   var kept = sample_game()
   kept.ground.swap_males(0, 7)
   kept.hold_spring()
-  tab.store(:local, "dancing-ground", json.encode(kept))
+  put_save(tab, json.encode(kept))
   expect beads(tab, ".face")[0] == "BBBBB"
   expect tracks_on_face(tab)[0] == "BBBBB........."
 }
@@ -96,7 +98,7 @@ test "whatever stack another tab saves next, every picture shows its year's save
     var game = sample_game()
     game.ground.swap_males(0, first_male)
     for _ in 0..years { game.hold_spring() }
-    tab.store(:local, "dancing-ground", json.encode(game))
+    put_save(tab, json.encode(game))
     expect tracks_on_face(tab) == dotted_tracks(game.springs[years - 1], 14)
     for at, spring in game.springs {
       expect tracks_on_edge(tab, at + 1) == dotted_tracks(spring, 6)
@@ -116,14 +118,14 @@ test "watching an old spring again changes nothing" {
   tab = open_sample()
   for _ in 0..2 { pass_a_spring(tab) }
   tab.click("Feed Quill")
-  saved = tab.stored(:local, "dancing-ground")
+  saved = save_of(tab)
   for label in ["Slab 1", "Watch again"] { tab.click(label) }
   expect tab.texts(css(".year")) == ["Spring 1"] and tab.count(css(".edge")) == 2
   tab.click("Skip to the matches")
   expect tab.is_visible("Ash, Basalt and Cinder each won 2 of the 8 females.")
   tab.click("Back to the flock")
   expect tab.texts(css(".year")) == ["Spring 3"] and tab.is_visible("19 berries in the basket")
-  expect tab.stored(:local, "dancing-ground") == saved
+  expect save_of(tab) == saved
 }
 
 test "a slab has a heart beside each track for every female who chose it" {

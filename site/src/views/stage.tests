@@ -287,7 +287,7 @@ test "a wanderer who's clicked, or dropped on the grass or the other sex, goes o
   for end in [(830.0, 480.0), (280.0, 530.0)] { drag(tab, [(1090.0, 510.0), end]) }
   drag(tab, [(1090.0, 510.0)])
   expect tab.has_text(css(".toast"), "Drag Lyra, from the Pogo’s valley, onto a female")
-  expect tab.stored(:local, "dancing-ground") == json.encode(visited(sample_ground()))
+  expect save_of(tab) == json.encode(visited(sample_ground()))
 }
 
 test "a drag that can't be paid for says why" {

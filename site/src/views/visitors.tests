@@ -1,5 +1,5 @@
 import test_tabs { BrowserTab, css, wait }
-import ../pages { beads, drag, open_game, open_sample, order, pass_a_spring }
+import ../pages { beads, drag, open_game, open_sample, order, pass_a_spring, save_of }
 import ../rules/helpers { nearly_eaten_ground, sample_ground, visited }
 
 with test_tabs
@@ -82,7 +82,7 @@ test "a run stops for a pair whom another tab's spring has brought" {
 
 test "a welcome that can't be paid for changes nothing, and the page says why" {
   tab = open_game(visited(nearly_eaten_ground()))
-  saved = tab.stored(:local, "dancing-ground")
+  saved = save_of(tab)
   for label in ["Welcome Scout", "Instead of Basalt · West Ring · 2 berries back"] {
     tab.click(label)
   }
@@ -91,7 +91,7 @@ test "a welcome that can't be paid for changes nothing, and the page says why" {
     css(".toast"),
     "A welcome costs 4 berries. The basket has 1, and Basalt would give back 2.",
   )
-  expect tab.stored(:local, "dancing-ground") == saved
+  expect save_of(tab) == saved
   for label in ["Welcome Scout", "Instead of Ash · The Mound · 3 berries back"] { tab.click(label) }
   expect tab.is_visible("0 berries in the basket") and tab.is_visible("Welcomed instead of Ash.")
 }
