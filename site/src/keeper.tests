@@ -1,10 +1,11 @@
 import json
 import test_tabs { BrowserTab, css, wait }
 import ./pages {
-  open_game, open_sample, open_save, pass_a_spring, put_save, save_of, saved_game,
+  open_game, open_sample, open_save, pass_a_spring, put_save, save_of, saved_game, swipe,
   wait_out_the_pause,
 }
 import ./rules/helpers { checksum, sample_game, sample_ground, visited, welcomed, without_encores }
+import ./scene/geometry { Point }
 import ./scene/layout
 
 with test_tabs
@@ -158,12 +159,7 @@ fn make_move(tab: BrowserTab, move: Move) {
     :feed_dancers => tab.click("Feed the dancers")
     :resurface => tab.type("Surface of The Mound", "Moss")
     :reorder => for key in ["space", "down", "space"] { tab.press_in("Move Ash", key) }
-    :carry => {
-      scale = tab.bounding_box(css("#ground")).width / layout.width
-      tab.finger_down(css("#ground"), 380.0 * scale, 490.0 * scale)
-      tab.finger_move(css("#ground"), 830.0 * scale, 490.0 * scale)
-      tab.finger_up()
-    }
+    :carry => swipe(tab, Point(380.0, 490.0), Point(830.0, 490.0))
     :dance => tab.click("Let them dance")
     :hurry => tab.click("Run 10 springs")
     :start_over => for label in ["New flock", "Start over"] { tab.click(label) }

@@ -33,14 +33,46 @@ pub fn open_save(save: Str) -> BrowserTab {
   tab
 }
 
-// The color at a point of the ground, in the picture's own units, as of the next frame.
-pub fn ground_color(tab: BrowserTab, x: F64, y: F64) -> Text {
-  wait(200ms)
-  scale = tab.bounding_box(css("#ground")).width / 1200.0
-  hex(tab.color_at(css("#ground"), x * scale, y * scale))
+// A canvas at the size that it's shown now. Its spots are in the units that it's painted in.
+pub type Picture { tab: BrowserTab, canvas: Text, pub readonly pixels_per_unit: F64 }
+
+pub fn Picture.new(tab: BrowserTab, canvas: Str, units_across: F64) -> Picture {
+  Picture { tab, canvas, pixels_per_unit: tab.bounding_box(canvas).width / units_across }
 }
 
-pub fn hex(color: TestColor) -> Text { "#{color.r.hex(2)}{color.g.hex(2)}{color.b.hex(2)}" }
+// The width is the tests' own, so that a slip in scene/layout.stet can't change both.
+pub fn ground_picture(tab: BrowserTab) -> Picture { Picture(tab, css("#ground"), 1200.0) }
+
+pub fn Picture.color_at(self, spot: Point) -> Text {
+  color = @paint_at(spot)
+  "#{color.r.hex(2)}{color.g.hex(2)}{color.b.hex(2)}"
+}
+
+pub fn Picture.is_painted_at(self, spot: Point) -> Bool { @paint_at(spot).a > 0 }
+
+fn Picture.paint_at(self, spot: Point) -> TestColor {
+  pixel = spot * @pixels_per_unit
+  @tab.color_at(@canvas, pixel.x, pixel.y)
+}
+
+// Puts the mouse on a spot, or this many pixels of the screen away from it.
+pub fn Picture.point_at(self, spot: Point, pixels: Point = Point(0.0, 0.0)) {
+  pixel = spot * @pixels_per_unit + pixels
+  @tab.point_at(@canvas, pixel.x, pixel.y)
+}
+
+// A finger lands on a spot, slides this many pixels of the screen, and stays down.
+pub fn Picture.slide_finger(self, from: Point, pixels: Point) {
+  start = from * @pixels_per_unit
+  @tab.finger_down(@canvas, start.x, start.y)
+  @tab.finger_move(@canvas, start.x + pixels.x, start.y + pixels.y)
+}
+
+// The color at a spot on the ground, as of the next frame.
+pub fn ground_color(tab: BrowserTab, x: F64, y: F64) -> Text {
+  wait(200ms)
+  ground_picture(tab).color_at(Point(x, y))
+}
 
 // The letters on each string of beads that the selector finds.
 pub fn beads(tab: BrowserTab, selector: Str) -> List<Text> {
@@ -63,10 +95,7 @@ pub table letter_of(color: Str) -> Text {
   else      => "."
 }
 
-pub fn point(tab: BrowserTab, x: F64, y: F64) {
-  scale = tab.bounding_box(css("#ground")).width / 1200.0
-  tab.point_at(css("#ground"), x * scale, y * scale)
-}
+pub fn point(tab: BrowserTab, x: F64, y: F64) { ground_picture(tab).point_at(Point(x, y)) }
 
 pub fn drag(tab: BrowserTab, path: [(F64, F64)]) {
   for at, (x, y) in path {
@@ -75,6 +104,14 @@ pub fn drag(tab: BrowserTab, path: [(F64, F64)]) {
   }
 
   tab.pointer_up()
+}
+
+// A finger goes straight from one spot on the ground to another. Returns whether the page moved.
+pub fn swipe(tab: BrowserTab, from: Point, to: Point) -> ignorable Bool {
+  (picture, top) = (ground_picture(tab), tab.bounding_box(css("#ground")).y)
+  picture.slide_finger(from, (to - from) * picture.pixels_per_unit)
+  tab.finger_up()
+  tab.bounding_box(css("#ground")).y != top
 }
 
 pub fn order(tab: BrowserTab) -> Text { tab.texts(css(".notebook h3")).join(" ") }

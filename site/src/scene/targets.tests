@@ -1,5 +1,5 @@
 import test_tabs { css, wait }
-import ../pages { hex, letter_of, open_game }
+import ../pages { ground_picture, letter_of, open_game }
 import ../rules/ground { Ground }
 import ../rules/helpers { like_minded_ground, pogo_pair, sample_game, welcomed }
 
@@ -16,12 +16,12 @@ test "wherever a feather, a crest or a throat is painted, the pointer is on its 
   game.ground = ground_with_tails(each(4, 16, 48))
   tab = open_game(game)
   wait(200ms)
-  scale = tab.bounding_box(css("#ground")).width / layout.width
+  picture = ground_picture(tab)
 
   var found = 0, missed = List<(Int, Int)>()
   for y in 140..700 by 11 {
     for x in 0..1200 by 11 {
-      color = hex(tab.color_at(css("#ground"), F64(x) * scale, F64(y) * scale))
+      color = picture.color_at(Point(F64(x), F64(y)))
       feather = letter_of(color)
       if feather == "." and color is not "#e0455a" | "#f6ead6" | "#f8e6c4" { continue }
       found += 1

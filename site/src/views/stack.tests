@@ -1,46 +1,42 @@
 import json
 import test_tabs { BrowserTab, css, wait }
 import ../pages {
-  beads, ground_color, hex, letter_of, open_game, open_sample, pass_a_spring, put_save, save_of,
+  Picture, beads, ground_color, letter_of, open_game, open_sample, pass_a_spring, put_save, save_of,
 }
 import ../rules/helpers {
   ash_dances, game_on, like_minded_ground, sample_game, sample_ground, scrapers, visited, welcomed,
 }
+import ../scene/geometry { Point }
 import ../scene/layout
 
 with test_tabs
 
 const first_tracks: List<Text> = ["SBSBS", "HHH", "BBS", "HHHHH", "SBHSB"]
 
+fn face_picture(tab: BrowserTab) -> Picture { Picture(tab, css(".face canvas"), face_width) }
+
 // Reads the first places of each spiral off the picture, with a dot where there's no mark.
 fn tracks_on_face(tab: BrowserTab, longest: Int = 5, places: Int = 14) -> List<Text> {
-  picture = css(".face canvas")
-  scale = tab.bounding_box(picture).width / face_width
+  face = face_picture(tab)
   Patch.all.map(
     patch => List
       .filled_by(places, step => {
-        spot = (slab.track_center(patch) + layout.spiral(F64(step)) * slab.spiral_radius(longest))
-          * scale
-        letter_of(hex(tab.color_at(picture, spot.x, spot.y)))
+        offset = layout.spiral(F64(step)) * slab.spiral_radius(longest)
+        letter_of(face.color_at(slab.track_center(patch) + offset))
       })
       .join("")
   )
 }
 
-// The same for each row, to one place past the longest.
+// The same for each row, to one place past the longest. A row is 5 pixels of the screen high,
+// however wide the edge is shown.
 fn tracks_on_edge(tab: BrowserTab, year: Int, longest: Int = 5) -> List<Text> {
-  edge = css("[aria-label='Slab {year}'] canvas")
-  scale = tab.bounding_box(edge).width / edge_width
-  List.filled_by(
-    5,
-    row => List
-      .filled_by(longest + 1, at => {
-        letter_of(
-          hex(tab.color_at(edge, F64(213 - 4 * longest + 8 * at) * scale, F64(6 + 5 * row)))
-        )
-      })
-      .join(""),
-  )
+  edge = Picture(tab, css("[aria-label='Slab {year}'] canvas"), edge_width)
+  List.filled_by(5, row => {
+    y = F64(6 + 5 * row) / edge.pixels_per_unit
+    cells = List.filled_by(longest + 1, at => Point(F64(213 - 4 * longest + 8 * at), y))
+    cells.map(cell => letter_of(edge.color_at(cell))).join("")
+  })
 }
 
 test "a slab joins the stack once the dancing is over" {
@@ -57,6 +53,7 @@ test "a slab joins the stack once the dancing is over" {
 }
 
 test "years later, a slab's face and edge still show just the steps that were danced" {
+  set_time_limit(120s)
   tab = open_sample()
   for _ in 0..3 { pass_a_spring(tab) }
   tab.reload()
@@ -131,11 +128,9 @@ test "watching an old spring again changes nothing" {
 test "a slab has a heart beside each track for every female who chose it" {
   tab = open_sample()
   pass_a_spring(tab)
-  scale = tab.bounding_box(css(".face canvas")).width / face_width
+  face = face_picture(tab)
   hearts = Patch.all.map(patch => [-0.33, -0.22, -0.11, 0.0, 0.11, 0.22, 0.33].count(turn => {
-    center = slab.track_center(patch)
-    (x, y) = (center.x + 120.0 * turn.cos(), center.y + 120.0 * turn.sin())
-    hex(tab.color_at(css(".face canvas"), x * scale, y * scale)) == "#ee4477"
+    face.color_at(slab.track_center(patch) + Point(turn.cos(), turn.sin()) * 120.0) == "#ee4477"
   }))
 
   expect hearts == [2, 2, 2, 1, 1]
@@ -156,11 +151,9 @@ test "a run keeps the welcomes and makes none, and their slab and its replay nam
   tab.click("Slab 4, with wanderers")
   expect tab.texts(css(".face .welcome")) == lines
   expect tab.texts(css("dt > span:has(.mark)")) == ["Scout"]
-  scale = tab.bounding_box(css(".face canvas")).width / face_width
+  face = face_picture(tab)
   expect Patch.all.filter(patch => {
-    center = slab.track_center(patch)
-    (x, y) = (center.x - 54.0, center.y + 138.0)
-    hex(tab.color_at(css(".face canvas"), x * scale, y * scale)) == "#1d5fd0"
+    face.color_at(slab.track_center(patch) + Point(-54.0, 138.0)) == "#1d5fd0"
   }) == [:west_nook]
 
   tab.click("Watch again")

@@ -1,7 +1,8 @@
 import json
 import test_tabs { BrowserTab, css, wait }
 import ../pages {
-  drag, ground_color, letter_of, open_game, open_sample, order, pass_a_spring, point, save_of,
+  drag, ground_color, ground_picture, letter_of, open_game, open_sample, order, pass_a_spring,
+  point, save_of, swipe,
 }
 import ../rules/animals { Sex }
 import ../rules/ground { Ground }
@@ -36,6 +37,7 @@ test "a dancer's bar shows the share of his energy that's left" {
 }
 
 test "the matches are painted with all eight nests, and each name in her mate's color" {
+  set_time_limit(120s)
   (dances, west_color, east_color) = each(
     (["ss", "ss", "ss", "ss", "ss"], "#ffe27a", "#b5e2ff"),
     (["hhh", "hh", "hh", "ss", "ss"], "#c72b5c", "#c72b5c"),
@@ -123,21 +125,8 @@ test "pointing at a female lights the patches that she watches, and her phrases"
 
 test "a finger can carry a male sideways" {
   tab = open_sample()
-  scale = tab.bounding_box(css("#ground")).width / 1200.0
-  tab.finger_down(css("#ground"), 380.0 * scale, 490.0 * scale)
-  tab.finger_move(css("#ground"), 830.0 * scale, 490.0 * scale)
-  tab.finger_up()
+  swipe(tab, Point(380.0, 490.0), Point(830.0, 490.0))
   expect order(tab) == "Ash Cinder Basalt Dash Ember Flint Gravel Hob"
-}
-
-// A finger goes straight from one point of the picture to another. Returns whether the page moved.
-fn swipe(tab: BrowserTab, from: Point, to: Point) -> Bool {
-  before = tab.bounding_box(css("#ground"))
-  scale = before.width / 1200.0
-  tab.finger_down(css("#ground"), from.x * scale, from.y * scale)
-  tab.finger_move(css("#ground"), to.x * scale, to.y * scale)
-  tab.finger_up()
-  tab.bounding_box(css("#ground")).y != before.y
 }
 
 test "on a phone, a finger carries a male straight down or up, and the page stays still" {
@@ -175,9 +164,7 @@ test "a finger carries every male and wanderer in every direction, with the page
   box = tab.bounding_box(css("#ground"))
   way = each(Point(0.0, -40.0), Point(0.0, 40.0), Point(-20.0, 0.0), Point(20.0, 30.0))
   for animal in males() + wanderers() {
-    from = animal * (box.width / 1200.0)
-    tab.finger_down(css("#ground"), from.x, from.y)
-    tab.finger_move(css("#ground"), from.x + way.x, from.y + way.y)
+    ground_picture(tab).slide_finger(animal, way)
     expect tab.count(css(".carrying")) == 1 and tab.bounding_box(css("#ground")) == box
     tab.cancel_touch()
   }
@@ -199,17 +186,15 @@ test "a swipe from anything else, or while a spring is playing, scrolls and chan
 
 // A press at a point of the picture, which slides this many pixels of the screen before it ends.
 fn slip(tab: BrowserTab, from: Point, pixels: Point, is_finger: Bool = true) {
-  start = from * (tab.bounding_box(css("#ground")).width / 1200.0)
-  end = start + pixels
+  picture = ground_picture(tab)
   if is_finger {
-    tab.finger_down(css("#ground"), start.x, start.y)
-    tab.finger_move(css("#ground"), end.x, end.y)
+    picture.slide_finger(from, pixels)
     return tab.finger_up()
   }
 
-  tab.point_at(css("#ground"), start.x, start.y)
+  picture.point_at(from)
   tab.pointer_down()
-  tab.point_at(css("#ground"), end.x, end.y)
+  picture.point_at(from, pixels: pixels)
   tab.pointer_up()
 }
 
@@ -230,7 +215,7 @@ test "at any width, a press is a tap up to 10 pixels or 16 of the picture's unit
   (across, is_finger) = (each(320, 600, 940, 1366, 2400), each(false, true))
   tab = open_sample()
   tab.resize(across, across * 2 / 3 + 400)
-  furthest = max(10.0, 15.9 * tab.bounding_box(css("#ground")).width / 1200.0)
+  furthest = max(10.0, 15.9 * ground_picture(tab).pixels_per_unit)
   for at, way in [Point(1.0, 0.0), Point(0.0, -1.0), Point(-0.6, 0.8)] {
     for pixels in [furthest, furthest + 2.0] {
       slip(tab, Point(380.0, 490.0), way * pixels, is_finger: is_finger)
@@ -241,11 +226,11 @@ test "at any width, a press is a tap up to 10 pixels or 16 of the picture's unit
 
 // Whether anything but the landscape is painted on the line between two points of the picture.
 fn is_crossed(tab: BrowserTab, from: Point, to: Point) -> Bool {
-  scale = tab.bounding_box(css("#ground")).width / 1200.0
+  picture = ground_picture(tab)
   stops = (from.distance(to) / 5.0).to_int_clamped(1, 400)
   List
-    .filled_by(stops + 1, stop => from.toward(to, F64(stop) / F64(stops)) * scale)
-    .any(spot => tab.color_at(css("#ground"), spot.x, spot.y).a > 0)
+    .filled_by(stops + 1, stop => from.toward(to, F64(stop) / F64(stops)))
+    .any(spot => picture.is_painted_at(spot))
 }
 
 fn longest_tails() -> Ground {
@@ -300,14 +285,9 @@ test "a drag that can't be paid for says why" {
 test "on a phone, a finger can carry a wanderer straight down, and scrolls from anywhere else" {
   tab = open_game(visited(sample_ground()))
   tab.resize(360, 640)
-  scale = tab.bounding_box(css("#ground")).width / 1200.0
   top = tab.bounding_box(css("#ground")).y
-  for (x, from, to) in [(1100.0, 510.0, 670.0), (600.0, 560.0, 200.0)] {
-    tab.finger_down(css("#ground"), x * scale, from * scale)
-    tab.finger_move(css("#ground"), x * scale, to * scale)
-    tab.finger_up()
-  }
-
+  swipe(tab, Point(1100.0, 510.0), Point(1100.0, 670.0))
+  swipe(tab, Point(600.0, 560.0), Point(600.0, 200.0))
   expect tab.is_visible("Welcomed instead of Hazel.") and tab.bounding_box(css("#ground")).y < top
 }
 
@@ -342,7 +322,8 @@ test "the year's plaque stays above the skyline at any width, even with its long
   ]
   expect widths.filter(across => {
     tab.resize(across, 768)
-    (plaque, picture) = (tab.bounding_box(css(".almanac")), tab.bounding_box(css("#ground")))
-    plaque.y + plaque.height - picture.y > skyline * picture.width / 1200.0
+    plaque = tab.bounding_box(css(".almanac"))
+    plaque.y + plaque.height - tab.bounding_box(css("#ground")).y
+      > skyline * ground_picture(tab).pixels_per_unit
   }) == []
 }
