@@ -57,26 +57,24 @@ pub fn visited(ground: Ground) -> Game {
   game
 }
 
-// A spring in which five well-fed males attempt these dances.
-pub fn spring_of(dances: [Text]) -> Spring {
+// The sample flock, whose males take these dances in turn from the Mound on.
+pub fn ground_dancing(dances: [Str]) -> Ground {
   sample = sample_ground()
-  var ground = Ground(
-    List.filled_by(8, place => male(sample.males[place].name, dances[place % 5])),
-    sample.females,
-    sample.surfaces,
-  )
-  ground.feed_dancers()
-  Spring.held_on(ground)
+  males = List.filled_by(8, place => male(sample.males[place].name, dances[place % dances.size]))
+  Ground(males, sample.females, sample.surfaces)
 }
 
-// An unfed flock on earth, with a dance for each patch. Every female likes HH and BB.
-pub fn like_minded_ground(dances: [Str]) -> Ground {
-  sample = sample_ground()
-  Ground(
-    List.filled_by(8, place => male(sample.males[place].name, dances[place % 5])),
-    sample.females.map(it => female(it.name, "hh", "bb")),
-    sample.surfaces,
-  )
+// The same, but every female likes these two phrases.
+pub fn like_minded_ground(dances: [Str], first: Str = "hh", second: Str = "bb") -> Ground {
+  ground = ground_dancing(dances)
+  Ground(ground.males, ground.females.map(it => female(it.name, first, second)), ground.surfaces)
+}
+
+// A spring in which well-fed males attempt these dances.
+pub fn spring_of(dances: [Str]) -> Spring {
+  var ground = ground_dancing(dances)
+  ground.feed_dancers()
+  Spring.held_on(ground)
 }
 
 // Elm, the fifth female, will give 2 points both to Flint on the Mound and to Gravel on East Ring.
@@ -127,12 +125,9 @@ pub fn nearly_eaten_ground() -> Ground {
 
 // Every male dances only scrapes, and every female likes SS and SS. West Nook is moss.
 pub fn scrapers() -> Ground {
-  sample = sample_ground()
-  Ground(
-    sample.males.map(it => male(it.name, "ssss")),
-    sample.females.map(it => female(it.name, "ss", "ss")),
-    [:earth, :earth, :earth, :moss, :earth],
-  )
+  var ground = like_minded_ground(["ssss"], first: "ss", second: "ss")
+  ground.resurface(:west_nook, :moss)
+  ground
 }
 
 // All eight females will choose Ash, on the Mound, if he dances HH or BB. The others dance SSSS.

@@ -15,7 +15,7 @@ test "a fed female takes nests from the least impressed" {
 }
 
 test "females who are as well fed and as impressed take their nests from the left" {
-  var ground = like_minded_ground(["ss", "ss", "ss", "ss", "ss"])
+  var ground = like_minded_ground(["ss"])
   for place in [6, 6, 4, 4, 1, 1, 0] { ground.feed(:female(place)) }
   expect mothers(Spring.held_on(ground)) == [1, 1, 1, 4, 4, 4, 6, 6]
 }

@@ -114,8 +114,7 @@ fn with_last_meal(game: Game, berries: Int) -> Game? {
 }
 
 test "the dancers share what two welcomes leave, and a slab with a berry more is refused" {
-  long = "s".repeat(48)
-  var ground = welcomed(like_minded_ground([long, long, long, long, long]), [:male(0), :female(0)])
+  var ground = welcomed(like_minded_ground(["s".repeat(48)]), [:male(0), :female(0)])
   ground.feed_dancers()
   expect ground.males[..5].map(male => male.berries) == [1, 3, 3, 3, 2]
   expect ground.berries_left() == 0

@@ -47,7 +47,7 @@ fn matches_in(picture: Scene) -> List<Text> {
 }
 
 test "four females at each ring have their names and a nest each" {
-  expect matches_in(last_picture(like_minded_ground(["ss", "ss", "ss", "ss", "ss"]))) == [
+  expect matches_in(last_picture(like_minded_ground(["ss"]))) == [
     "Alder west_ring 1", "Briar west_ring 1", "Cycad west_ring 1", "Dewy west_ring 1",
     "Elm east_ring 1", "Fern east_ring 1", "Ginkgo east_ring 1", "Hazel east_ring 1",
   ]
@@ -61,7 +61,7 @@ test "eight females at the Mound have their names and a nest each" {
 }
 
 test "West Ring's admirers don't stand on each other, or under West Nook's name" {
-  females = females_in(last_picture(like_minded_ground(["ss", "ss", "ss", "ss", "ss"])))
+  females = females_in(last_picture(like_minded_ground(["ss"])))
   for at, female in females {
     expect females[..at].all(other => length(other.spot - female.spot) > 90.0)
     expect length(female.spot - layout.tag_spot(:male(3))) > 130.0

@@ -1,7 +1,7 @@
 import test_tabs { css, wait }
 import ../pages { ground_picture, letter_of, open_game }
 import ../rules/ground { Ground }
-import ../rules/helpers { like_minded_ground, pogo_pair, sample_game, welcomed }
+import ../rules/helpers { game_on, like_minded_ground, pogo_pair, welcomed }
 
 // No two males who stand together have feathers of one color.
 fn ground_with_tails(feathers: Int) -> Ground {
@@ -12,8 +12,7 @@ fn ground_with_tails(feathers: Int) -> Ground {
 test "wherever a feather, a crest or a throat is painted, the pointer is on its owner"
     with test_tabs {
   set_time_limit(120s)
-  var game = sample_game()
-  game.ground = ground_with_tails(each(4, 16, 48))
+  game = game_on(ground_with_tails(each(4, 16, 48)))
   tab = open_game(game)
   wait(200ms)
   picture = ground_picture(tab)

@@ -174,9 +174,8 @@ test "a wanderer who was left in the wings is on the slab, and stands there in i
 }
 
 test "on a phone, a slab's edge has room for the wanderers' mark and the longest craze" {
-  dance = "sbh".repeat(4)
   var game =
-    visited(welcomed(like_minded_ground([dance, dance, dance, dance, dance]), [:female(0)]))
+    visited(welcomed(like_minded_ground(["sbh".repeat(4)]), [:female(0)]))
   game.ground.feed_dancers()
   game.hold_spring()
   tab = open_game(game)

@@ -6,9 +6,7 @@ import ../pages {
 }
 import ../rules/animals { Sex }
 import ../rules/ground { Ground }
-import ../rules/helpers {
-  fed, like_minded_ground, nearly_eaten_ground, sample_game, sample_ground, visited,
-}
+import ../rules/helpers { fed, game_on, like_minded_ground, nearly_eaten_ground, sample_ground, visited }
 import ../rules/patches { Patch, flock_size }
 import ../rules/spring { Spring }
 import ../scene/geometry { Point }
@@ -42,8 +40,7 @@ test "the matches are painted with all eight nests, and each name in her mate's 
     (["ss", "ss", "ss", "ss", "ss"], "#ffe27a", "#b5e2ff"),
     (["hhh", "hh", "hh", "ss", "ss"], "#c72b5c", "#c72b5c"),
   )
-  var game = sample_game()
-  game.ground = like_minded_ground(dances)
+  game = game_on(like_minded_ground(dances))
   tab = open_game(game)
   tab.resize(1366, 768, pixel_ratio: 2.0)
   for label in ["Let them dance", "Skip to the matches"] { tab.click(label) }
@@ -67,8 +64,7 @@ test "a click feeds the animal under it, until it's full" {
 }
 
 test "a click on a male's tail feeds him, and leaves his patch as it is" {
-  var game = sample_game()
-  game.ground = like_minded_ground(["ss", "h".repeat(48), "ss", "ss", "ss"])
+  game = game_on(like_minded_ground(["ss", "h".repeat(48), "ss", "ss", "ss"]))
   tab = open_game(game)
   drag(tab, [(290.0, 468.0)])
   expect tab.value("Surface of West Ring") == "earth"
@@ -233,10 +229,7 @@ fn is_crossed(tab: BrowserTab, from: Point, to: Point) -> Bool {
     .any(spot => picture.is_painted_at(spot))
 }
 
-fn longest_tails() -> Ground {
-  dance = "hb".repeat(24)
-  like_minded_ground([dance, dance, dance, dance, dance])
-}
+fn longest_tails() -> Ground { like_minded_ground(["hb".repeat(24)]) }
 
 test "bare grass runs all round each waiting wanderer, even beside the longest tails" {
   set_time_limit(120s)
@@ -309,8 +302,7 @@ test "the tallest tails stay under the skyline, through every hop and bow" {
 
 test "the year's plaque stays above the skyline at any width, even with its longest words" {
   set_time_limit(120s)
-  dance = "sbh".repeat(16)
-  var game = visited(like_minded_ground([dance, dance, dance, dance, dance]))
+  var game = visited(like_minded_ground(["sbh".repeat(16)]))
   game.ground.feed_dancers()
   game.hold_spring()
   tab = open_game(game)
