@@ -68,6 +68,9 @@ pub fn Picture.slide_finger(self, from: Point, pixels: Point) {
   @tab.finger_move(@canvas, start.x + pixels.x, start.y + pixels.y)
 }
 
+// No dinosaur reaches above this line of the ground's picture, and the year's plaque stays there.
+pub const skyline = 140.0
+
 // The color at a spot on the ground, as of the next frame.
 pub fn ground_color(tab: BrowserTab, x: F64, y: F64) -> Text {
   wait(200ms)

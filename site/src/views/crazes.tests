@@ -1,6 +1,8 @@
 import test_tabs { css }
-import ../pages { beads, open_game, open_sample, pass_a_spring, wait_out_the_pause }
-import ../rules/helpers { sample_game, sample_ground }
+import ../pages {
+  beads, ground_picture, open_game, open_sample, pass_a_spring, skyline, wait_out_the_pause,
+}
+import ../rules/helpers { like_minded_ground, sample_game, sample_ground, visited }
 
 with test_tabs
 
@@ -32,4 +34,24 @@ test "a craze isn't new in its second year, except in a replay of its first" {
   expect tab.texts(css(".fashion")) == ["Craze: The Pogo"]
   for label in ["Slab 1", "Watch again"] { tab.click(label) }
   expect tab.texts(css(".fashion")) == ["Craze: The Pogo New!"]
+}
+
+test "the year's plaque stays above the skyline at any width, even with its longest words" {
+  set_time_limit(120s)
+  var game = visited(like_minded_ground(["sbh".repeat(16)]))
+  game.ground.feed_dancers()
+  game.hold_spring()
+  tab = open_game(game)
+  expect tab.texts(css(".almanac p"))[1..]
+    == ["Dances: completely out of hand", "Craze: The Cretaceous Waltz New!"]
+
+  widths = [
+    360, 390, 450, 480, 530, 580, 599, 600, 700, 795, 796, 939, 940, 1000, 1050, 1179, 1180, 1366,
+  ]
+  expect widths.filter(across => {
+    tab.resize(across, 768)
+    plaque = tab.bounding_box(css(".almanac"))
+    plaque.y + plaque.height - tab.bounding_box(css("#ground")).y
+      > skyline * ground_picture(tab).pixels_per_unit
+  }) == []
 }

@@ -174,8 +174,7 @@ test "a wanderer who was left in the wings is on the slab, and stands there in i
 }
 
 test "on a phone, a slab's edge has room for the wanderers' mark and the longest craze" {
-  var game =
-    visited(welcomed(like_minded_ground(["sbh".repeat(4)]), [:female(0)]))
+  var game = visited(welcomed(like_minded_ground(["sbh".repeat(4)]), [:female(0)]))
   game.ground.feed_dancers()
   game.hold_spring()
   tab = open_game(game)
