@@ -1,5 +1,5 @@
 import test_tabs { css, open_tab }
-import ./pages { beads, ground_color, open_game, open_sample, open_save, pass_a_spring }
+import ./pages { beads, ground_color, open_game, open_sample, open_save, pass_a_spring, save_of }
 import ./rules/helpers { sample_game }
 
 with test_tabs
@@ -21,6 +21,20 @@ test "a new flock replaces the old one only if that's confirmed" {
   expect tab.is_visible("Let them dance") and tab.count(css(".edge")) == 0
   tab.reload()
   expect tab.texts(css(".year")) == ["Spring 1"]
+}
+
+test "a no at the second asking leaves the spring that another tab held meanwhile" {
+  set_time_limit(120s)
+  (tab, other) = (open_sample(), open_sample())
+  tab.click("New flock")
+  pass_a_spring(other)
+  saved = save_of(other)
+  tab.click("Start over")
+  expect tab.has_text(css("dialog"), "now at spring 2")
+  tab.click("Cancel")
+  expect save_of(tab) == saved
+  tab.reload()
+  expect tab.texts(css(".year")) == ["Spring 2"] and tab.count(css(".edge")) == 1
 }
 
 test "the help gives each surface's costs, the encore and the terms for wanderers" {

@@ -37,6 +37,17 @@ test "a click on a patch lays the surface that the hint promised" {
   expect ground_color(tab, 502.0, 512.0) == "#b8705c"
 }
 
+test "a right click on a male or a patch changes nothing, where a left click would" {
+  (x, y) = each((380.0, 490.0), (930.0, 520.0))
+  tab = open_sample()
+  saved = save_of(tab)
+  point(tab, x, y)
+  tab.right_click(css("#ground"))
+  expect save_of(tab) == saved
+  drag(tab, [(x, y)])
+  expect save_of(tab) != saved
+}
+
 test "a male dragged out of the wings swaps with the dancer, and isn't fed" {
   tab = open_sample()
   drag(tab, [(395.0, 235.0), (500.0, 300.0), (700.0, 360.0)])

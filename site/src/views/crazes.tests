@@ -1,8 +1,11 @@
-import test_tabs { css }
+import test_tabs { BrowserTab, css, wait }
 import ../pages {
-  beads, ground_picture, open_game, open_sample, pass_a_spring, skyline, wait_out_the_pause,
+  beads, ground_picture, open_game, open_sample, pass_a_spring, saved_game, skyline,
+  wait_out_the_pause,
 }
-import ../rules/helpers { like_minded_ground, sample_game, sample_ground, visited }
+import ../rules/helpers {
+  game_on, ground_dancing, like_minded_ground, sample_game, sample_ground, visited,
+}
 
 with test_tabs
 
@@ -34,6 +37,62 @@ test "a craze isn't new in its second year, except in a replay of its first" {
   expect tab.texts(css(".fashion")) == ["Craze: The Pogo"]
   for label in ["Slab 1", "Watch again"] { tab.click(label) }
   expect tab.texts(css(".fashion")) == ["Craze: The Pogo New!"]
+}
+
+fn open_matches(dances: [Str]) -> BrowserTab {
+  tab = open_game(game_on(ground_dancing(dances)))
+  for label in ["Let them dance", "Skip to the matches"] { tab.click(label) }
+  tab
+}
+
+test "a loop counts only in a run that's at least three steps longer than itself" {
+  set_time_limit(120s)
+  (dance, summary) = each(
+    ("bhbh", "20 steps, and no craze."),
+    ("bhbhb", "25 steps, 100% of them The Seesaw."),
+    ("hhh", "15 steps, and no craze."),
+    ("hhhh", "20 steps, 100% of them The Pogo."),
+  )
+  expect open_matches([dance]).texts(css(".face hgroup p")) == [summary]
+}
+
+test "of two crazes that fill the same ground, the earlier in the field guide is named" {
+  set_time_limit(120s)
+  (dances, craze) = each(
+    (["hhhh", "hhhh", "ssss", "ssss", "sb"], "The Trench"),
+    (["ssss", "ssss", "hhhh", "hhhh", "sb"], "The Trench"),
+    (["hhhh", "hhhh", "bbbb", "bbbb", "sb"], "The Grovel"),
+  )
+  tab = open_matches(dances)
+  expect tab.texts(css(".face hgroup p")) == ["18 steps, 44% of them {craze}."]
+  expect tab.is_visible("Field guide: 1 of 14 crazes seen")
+  expect tab.texts(css(".seen h3")) == [craze]
+}
+
+test "the plaque goes by the length of the dances, however soon the dancers run out" {
+  set_time_limit(120s)
+  (hops, word) = each(
+    (13, "showy"),
+    (14, "extravagant"),
+    (21, "extravagant"),
+    (22, "ridiculous"),
+    (31, "ridiculous"),
+    (32, "completely out of hand"),
+  )
+  tab = open_matches(["h".repeat(hops)])
+  expect tab.texts(css(".outlook"))
+    == List<Text>.filled(5, "Ran out of energy after 5 of {hops} steps.")
+  expect tab.texts(css(".excess")) == ["Dances: {word}"]
+}
+
+test "a double click makes a call, or cancels it, just once" {
+  tab = open_sample()
+  tab.double_click("Call the Pogo’s valley")
+  expect tab.texts(css(".coming")) == ["A pair from the Pogo’s valley will come in spring 4."]
+  wait(1s)
+  tab.double_click("Cancel the call to the Pogo’s valley")
+  expect tab.texts(css(".coming")) == ["You can call a valley from the field guide."]
+  expect saved_game(tab).call is none
 }
 
 test "the year's plaque stays above the skyline at any width, even with its longest words" {

@@ -65,6 +65,19 @@ test "each female is listed with her phrases and the males that she'll watch" {
   expect tab.is_disabled("Feed Briar") and tab.is_visible("17 berries in the basket")
 }
 
+test "a son's row says what became of his father's dance" {
+  tab = open_sample()
+  pass_a_spring(tab)
+  expect tab.texts(css(".descent"))[..5] == [
+    "Ash’s dance, a step changed.",
+    "Basalt’s dance, partly forgotten.",
+    "Cinder’s dance, a phrase repeated.",
+    "Cinder’s dance, unchanged.",
+    "Dash’s dance, spliced with Alder’s side.",
+  ]
+  expect beads(tab, ".notebook")[..5] == ["HBSBSBSB", "HH", "BBBBS", "BBS", "HHHHHSHS"]
+}
+
 test "a daughter's row names her mother and the male whom she chose" {
   tab = open_sample()
   pass_a_spring(tab)

@@ -2,6 +2,7 @@ import test_tabs { BrowserTab, css, wait }
 import ../pages { ground_color, ground_picture, letter_of, open_game, open_sample, point, skyline }
 import ../rules/ground { Ground }
 import ../rules/helpers { fed, game_on, like_minded_ground, visited }
+import ../rules/patches { Patch }
 import ../rules/spring { Spring }
 import ../scene/geometry { Point }
 import ../scene/show { Show }
@@ -46,16 +47,27 @@ test "the matches are painted with all eight nests, and each name in her mate's 
     == List.filled_by(8, place => "{if place < 4 { west_color } else { east_color }}")
 }
 
+// The patches whose color changes when the mouse moves to this spot.
+fn patches_lit_from(tab: BrowserTab, x: F64, y: F64) -> List<Patch> {
+  floors = [(660.0, 364.0), (432.0, 524.0), (888.0, 524.0), (250.0, 344.0), (1070.0, 344.0)]
+  unlit = floors.map(floor => ground_color(tab, floor.0, floor.1))
+  point(tab, x, y)
+  lit = floors.map(floor => ground_color(tab, floor.0, floor.1))
+  Patch.all.filter(patch => lit[Int(patch)] != unlit[Int(patch)])
+}
+
 test "pointing at a female lights the patches that she watches, and her phrases" {
   tab = open_sample()
-  spots = [(660.0, 364.0), (432.0, 524.0), (888.0, 524.0), (250.0, 344.0), (1070.0, 344.0)]
-  unlit = spots.map(((x, y)) => ground_color(tab, x, y))
-  point(tab, 864.0, 670.0)
-  expect List.filled_by(5, at => ground_color(tab, spots[at].0, spots[at].1) != unlit[at])
-    == [true, false, true, false, true]
+  expect patches_lit_from(tab, 864.0, 670.0) == [:mound, :east_ring, :east_nook]
 
   // Fern likes SBH and HH, which Basalt, Dash and Ember have.
   expect tab.texts(css(".animal .bead:not(.faded)")).join("") == "HHH" + "H".repeat(12) + "SBH"
+}
+
+test "pointing at a dancer lights his own patch, and at a male in the wings lights none" {
+  tab = open_sample()
+  expect patches_lit_from(tab, 395.0, 235.0) == [] and tab.has_text(css(".hint"), "Drag Flint")
+  expect patches_lit_from(tab, 380.0, 490.0) == [:west_ring]
 }
 
 // Whether anything but the landscape is painted on the line between two points of the picture.
