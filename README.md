@@ -270,7 +270,7 @@ A test runs a spring with the sound on, but nothing checks how it sounds.
 
 In site/src, rules/ is the game, scene/ works out each frame, paint/ draws on canvases, and views/
 has the markup. The state is beside app.stet: keeper.stet has the save, theater.stet the spring
-that's playing, pause.stet the pause after it, hand.stet the pointer, and double_clicks.stet the
+that's playing, pause.stet the pause after it, hand.stet the pointer, and stray_clicks.stet the
 clicks that close something.
 
 A saved spring is checked against the rules as it's read. So a change to the steps' costs, the

@@ -1,8 +1,8 @@
 import widgets/dialog
 import widgets/toasts
-import ./double_clicks
 import ./keeper
 import ./pause
+import ./stray_clicks
 import ./theater
 import ./views/controls { Controls }
 import ./views/crazes { FieldGuide, YearPlaque }
@@ -32,9 +32,9 @@ claim before keeper.hold_spring(_) { pause.allows_spring returned true }
 
 view Page() {
   <main
-    on.pointerdown={double_clicks.watch(event)}
-    on.mousedown={double_clicks.watch(event)}
-    on.pointerup={double_clicks.release(event)}
+    on.pointerdown={stray_clicks.mark_if_stray(event)}
+    on.mousedown={stray_clicks.mark_if_stray(event)}
+    on.pointerup={stray_clicks.guard_next_press(event)}
   >
     <Masthead/>
     if keeper.save_is_unreadable { <UnreadableSave/> }

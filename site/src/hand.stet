@@ -1,6 +1,5 @@
 // What the pointer does on the ground: it feeds an animal, carries one or resurfaces a patch.
 import widgets/toasts
-import ./double_clicks
 import ./keeper
 import ./rules/animals { Who }
 import ./rules/wanderers { welcome_price }
@@ -8,6 +7,7 @@ import ./scene/geometry { Point }
 import ./scene/layout
 import ./scene/scene { Role }
 import ./scene/targets { Target, landing_at, target_at }
+import ./stray_clicks
 import ./theater
 import ./views/words { offer_line }
 
@@ -60,7 +60,7 @@ pub fn release(event: PointerEvent) {
   ended = @press else return
   if ended.pointer_id != event.id { return }
   if not ended.has_moved {
-    if not double_clicks.is_stray { tap(ended.target) }
+    if not stray_clicks.is_stray { tap(ended.target) }
   } else if @carried is some(role)
       and landing_at(point_of(event), keeper.ground, role.sex()) is some(to) {
     if role is :member(:male(from)) { keeper.swap_males(from, to) }

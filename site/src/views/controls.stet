@@ -3,6 +3,7 @@ import icons { Icon }
 import ../history
 import ../keeper
 import ../pause
+import ../repeats { is_later_click, is_second_click }
 import ../rules/patches { Patch }
 import ../scene/show { Act }
 import ../theater
@@ -13,14 +14,14 @@ pub view Controls() {
     class="controls"
     on.pointerdown={pause.note_press(event.time_stamp)}
     on.keydown={if not event.repeat { pause.note_press(event.time_stamp) }}
-    on.pointerup={pause.note_release(event)}
+    on.pointerup={pause.delay_spring_if_burst_goes_on(event)}
   >
     <p role="status"><Status/></p>
     if theater.playing is none {
       // In a narrow window, this comes under the rest of a triple tap on the eggs.
       <button
         disabled={keeper.ground.neediest() is none}
-        on.click={if event.click_count < 2 { keeper.feed_dancers() }}
+        on.click={if not is_later_click(event) { keeper.feed_dancers() }}
       >
         "Feed the dancers"
       </button>
@@ -58,11 +59,11 @@ fn go_on(click: PointerEvent) {
   }
 
   // A double click takes only one step.
-  if click.click_count == 2 { return }
+  if is_second_click(click) { return }
   if theater.hurry.running { return theater.hurry.stop() }
   if theater.act != :over { return theater.skip_to_end() }
   theater.close()
-  pause.start(click)
+  pause.delay_next_spring(click)
 }
 
 view Status() {

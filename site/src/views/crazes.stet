@@ -1,6 +1,7 @@
 // The fashion of the moment, and the guide to every craze that the flock could take up.
 import ../history
 import ../keeper
+import ../repeats { is_second_click }
 import ../rules/fashion { Craze, craze_percent, excess }
 import ../rules/wanderers { journey }
 import ../theater
@@ -74,7 +75,7 @@ view CallButton(valley: Craze) {
     class="small"
     class.called={@is_called}
     aria-label="{if @is_called { "Cancel the call to" } else { "Call" }} {valley_name(valley)}"
-    on.click={if event.click_count != 2 { toggle() }}
+    on.click={if not is_second_click(event) { toggle() }}
   >
     if @is_called { "Cancel the call" } else { "Call" }
   </button>

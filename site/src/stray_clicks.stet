@@ -1,14 +1,9 @@
 // A click that closes a dialog, a menu or a toast uncovers something that it wasn't aimed at. The
 // rest of its double or triple click is stray, and mustn't land there.
 import browser
-import ./scene/geometry { Point }
-
-// A press repeats the last if it's within this many milliseconds, and this many pixels.
-const longest_gap = 500.0
-const furthest_drift = 30.0
+import ./repeats { Release }
 
 type Aim = page | popup | stray
-type Release { spot: Point, time_stamp: F64 }
 
 var aim = Aim.page
 
@@ -37,19 +32,13 @@ fn drop_if_stray(click: browser.PointerEvent) {
 }
 
 // Any of a press's events may show that it's stray. The males' list keeps its pointerdown to
-// itself, and only a mousedown has the count that tells of a mouse that's set to double click
-// slowly.
-pub fn watch(event: PointerEvent) {
-  last = @closing else return
-  is_soon = event.time_stamp - last.time_stamp <= longest_gap
-  is_near = spot_of(event).distance(last.spot) <= furthest_drift
-  if @aim == :page and (event.click_count > 1 or (is_soon and is_near)) { @aim = :stray }
+// itself, and only a mousedown has a count of clicks.
+pub fn mark_if_stray(event: PointerEvent) {
+  if @aim == :page and @closing is some(last) and last.is_double_clicked_by(event) { @aim = :stray }
 }
 
-pub fn release(event: PointerEvent) {
-  watch(event)
-  ended = Release { spot: spot_of(event), time_stamp: event.time_stamp }
-  @closing = if @aim == :page { none } else { ended }
+// The press after this one may be stray if this one closed something, or was stray itself.
+pub fn guard_next_press(event: PointerEvent) {
+  mark_if_stray(event)
+  @closing = if @aim == :page { none } else { Release(event) }
 }
-
-fn spot_of(event: PointerEvent) -> Point { Point(event.client_x, event.client_y) }
