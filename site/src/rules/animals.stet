@@ -38,6 +38,20 @@ pub data Female {
 pub Male is Json
 pub Female is Json
 
+// The save keeps each sex in a form of its own, so this is how a rule is written once for both.
+pub trait Eater { unfed(take self) -> Self }
+
+pub Male is Eater {
+  fn unfed(take self) -> Male { Male { ..self, berries: 0 } }
+}
+
+pub Female is Eater {
+  fn unfed(take self) -> Female { Female { ..self, berries: 0 } }
+}
+
+pub fn Male.is_wanderer(self) -> Bool { @valley is not none }
+pub fn Female.is_wanderer(self) -> Bool { @valley is not none }
+
 // Picks out one animal of this year's flock.
 pub type Who = male(Place) | female(Place)
 

@@ -1,8 +1,12 @@
 // The ground before the dancing starts. All that its keeper may do to it is in the parts under
 // ground/, each of which ends with the spec functions that its claims use.
 import json { Json }
-import ./animals { Female, Male, Sex, Who, energy_per_berry, female_appetite, male_appetite }
+import ./animals {
+  Eater, Female, Male, Parents, Sex, Who, energy_per_berry, female_appetite, male_appetite,
+}
 import ./dancing { Performance, perform }
+import ./fashion { Craze }
+import ./heredity { Genes, Twist }
 import ./patches { Patch, Place, flock_size, patch_count }
 import ./steps { Surface, effort }
 import ./wanderers { Pair, Welcome, welcome_price }
@@ -26,14 +30,16 @@ pub type Ground {
   // The lists, the slabs and a chick's parentage all tell the animals of a sex apart by name.
   claim have_own_names(@males, @females)
   // Somebody has stepped aside for each wanderer, and is unfed, flock-born and out of the flock.
-  claim @males.count(it => it.valley is not none) == if @male_aside is none { 0 } else { 1 }
-  claim @females.count(it => it.valley is not none) == if @female_aside is none { 0 } else { 1 }
+  claim @males.count(it => it.is_wanderer()) == if @male_aside is none { 0 } else { 1 }
+  claim @females.count(it => it.is_wanderer()) == if @female_aside is none { 0 } else { 1 }
   claim if @male_aside is some(aside) {
-    aside.berries == 0 and aside.valley is none and every male in @males { male.name != aside.name }
+    aside.berries == 0
+      and not aside.is_wanderer()
+      and every male in @males { male.name != aside.name }
   }
   claim if @female_aside is some(aside) {
     aside.berries == 0
-      and aside.valley is none
+      and not aside.is_wanderer()
       and every female in @females { female.name != aside.name }
   }
 
@@ -55,8 +61,8 @@ fn have_own_names(males: Males, females: Females) -> Bool {
 pub fn Ground.new(take males: Males, take females: Females, take surfaces: Surfaces) -> Ground {
   require eaten(males, females) <= basket_size
   require have_own_names(males, females)
-  require males.all(it => it.valley is none)
-  require females.all(it => it.valley is none)
+  require males.all(it => not it.is_wanderer())
+  require females.all(it => not it.is_wanderer())
 
   Ground { males, females, surfaces }
 }

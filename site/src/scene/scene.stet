@@ -82,12 +82,12 @@ pub fn Actor.fan(self) -> Fan {
 pub fn waiting_scene(ground: Ground, time: F64, pair: Pair? = none) -> Scene {
   males = List.filled_by(flock_size, place => {
     male = ground.males[place]
-    standing_male(place, male.name, male.genes.dance, time).marked(male.valley is not none)
+    standing_male(place, male.name, male.genes.dance, time).marked(male.is_wanderer())
   })
 
   females = List.filled_by(flock_size, place => {
     female = ground.females[place]
-    standing_female(place, female.name, female.genes.taste, time).marked(female.valley is not none)
+    standing_female(place, female.name, female.genes.taste, time).marked(female.is_wanderer())
   })
 
   var scene = Scene { surfaces: ground.surfaces, actors: males + females, tags: tags_of(ground) }
@@ -123,7 +123,7 @@ fn tags_of(ground: Ground) -> List<Tag> {
       spot: layout.tag_spot(:male(place)),
       name: male.name,
       berries: male.berries,
-      is_wanderer: male.valley is not none,
+      is_wanderer: male.is_wanderer(),
     })
   }
 
@@ -134,7 +134,7 @@ fn tags_of(ground: Ground) -> List<Tag> {
       name: female.name,
       berries: female.berries,
       taste: female.genes.taste,
-      is_wanderer: female.valley is not none,
+      is_wanderer: female.is_wanderer(),
     })
   }
 

@@ -168,8 +168,7 @@ fn Show.dancer(self, patch: Patch, beat: F64) -> Actor {
 
 // The males in the wings walk off, so that no female who stands there seems to have chosen one.
 fn Show.onlooker(self, place: Place, male: Male, beat: F64) -> Actor? {
-  actor =
-    standing_male(place, male.name, male.genes.dance, beat / 2.0).marked(male.valley is not none)
+  actor = standing_male(place, male.name, male.genes.dance, beat / 2.0).marked(male.is_wanderer())
   exit = Point(
     if actor.spot.x < layout.width / 2.0 { -100.0 } else { layout.width + 100.0 },
     actor.spot.y,

@@ -8,8 +8,7 @@ fn eaten(males: [Male], females: [Female]) -> Int {
 }
 
 fn paid(males: [Male], females: [Female]) -> Int {
-  welcome_price
-    * (males.count(it => it.valley is not none) + females.count(it => it.valley is not none))
+  welcome_price * (males.count(it => it.is_wanderer()) + females.count(it => it.is_wanderer()))
 }
 
 pub fn Ground.berries_left(self) -> Int {
