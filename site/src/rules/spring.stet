@@ -184,7 +184,9 @@ pub fn Spring.admirers(self, patch: Patch) -> List<Text> {
   @verdicts.filter(verdict => verdict.choice == patch).map(verdict => verdict.name)
 }
 
-// The patch whose dancer was chosen most, or the first of those that tied.
-pub fn Spring.favorite(self) -> Patch {
-  Patch.all.min_by(patch => -@admirers(patch).size) else panic("there are no patches")
+// The patches of the males who won the most females. A spring from before encores has them too.
+pub fn Spring.favorites(self) -> List<Patch> {
+  claim not result.is_empty()
+
+  Patch.all.filter(patch => is_favorite(patch, @verdicts))
 }

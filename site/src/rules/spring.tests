@@ -78,6 +78,7 @@ test "the count of steps and the craze leave the encore out" {
 test "males who tie each give their own encore" {
   spring = Spring.held_on(rings_dance("bbsh", "hhsb"))
   expect Patch.all.map(patch => spring.admirers(patch).size) == [0, 4, 4, 0, 0]
+  expect spring.favorites() == [:west_ring, :east_ring]
   expect encores(spring) == ["-", "BBS", "HHS", "-", "-"]
 }
 

@@ -26,10 +26,9 @@ pub fn admirers_line(spring: Spring, patch: Patch) -> Text {
 }
 
 pub fn favorite_line(spring: Spring) -> Text {
-  most = spring.admirers(spring.favorite()).size
-  names = Patch.all
-    .filter(patch => spring.admirers(patch).size == most)
-    .map(patch => spring.dancer_on(patch).name)
+  favorites = spring.favorites()
+  most = spring.admirers(favorites[0]).size
+  names = favorites.map(patch => spring.dancer_on(patch).name)
   if most == flock_size { return "Every female chose {listed(names)}!" }
   "{listed(names)} {if names.size > 1 { "each won" } else { "won" }} {most} of the {flock_size} females."
 }
