@@ -1,7 +1,7 @@
 import ../rules/dancing { longest_encore }
 import ../rules/steps { Step, longest_dance }
 import ./poses
-import ./scene { standing_male }
+import ./scene { standing }
 
 // All five dancers have stopped on this mark of their tracks.
 fn dancers_on(mark: Int, is_spent: Bool) -> List<Actor> {
@@ -9,7 +9,7 @@ fn dancers_on(mark: Int, is_spent: Bool) -> List<Actor> {
   Patch.all.map(patch => {
     spot = layout.mark_spot(patch, F64(mark))
     Actor {
-      ..standing_male(Int(patch), "Ash", dance, 0.0),
+      ..standing(:member(:male(Int(patch))), "Ash", dance, false, 0.0),
       spot,
       pose: if is_spent { poses.spent(5.0) } else { poses.proud(5.0) },
       faces_left: spot.y < layout.center_of(patch).y,

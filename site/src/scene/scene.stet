@@ -1,8 +1,8 @@
 // A description of one frame, which the painters draw without knowing the rules.
 import math { pi }
-import ../rules/animals { Sex, Who }
+import ../rules/animals { Female, Male, Sex, Who }
 import ../rules/ground { Ground }
-import ../rules/patches { Patch, Place, flock_size, lookout_at, patch_count }
+import ../rules/patches { Patch, flock_size, lookout_at, patch_count }
 import ../rules/steps { Step, Surface }
 import ../rules/taste { Taste }
 import ../rules/wanderers { Pair }
@@ -20,6 +20,15 @@ pub fn Role.sex(self) -> Sex {
   }
 }
 
+// Where its feet are before the dancing starts.
+fn Role.home(self) -> Point {
+  match self {
+    :member(:male(place)) => layout.male_spot(place)
+    :member(:female(place)) => layout.female_spot(place)
+    :waiting(sex) => layout.waiting_spot(sex)
+  }
+}
+
 pub fn Role.tag_spot(self) -> Point {
   match self {
     :member(who) => layout.tag_spot(who)
@@ -31,11 +40,11 @@ pub data Actor {
   role: Role,
   name: Text,
   plumes: List<Step>,  // A tail has a feather for each step of his dance, or of her phrases.
+  is_wanderer: Bool,
   spot: Point,
   faces_left: Bool,
   pose: Pose,
   is_in_front: Bool = false,  // Admirers are drawn last, so that no tail can hide one.
-  is_wanderer: Bool = false,
 }
 
 pub data Heart { spot: Point, size: F64 }
@@ -43,25 +52,43 @@ pub data Heart { spot: Point, size: F64 }
 pub data Tag {
   spot: Point,
   name: Text,
+  is_wanderer: Bool,
   berries: Int = 0,
   taste: Taste? = none,
   dance: List<Step> = [],
-  is_wanderer: Bool = false,
   energy_share: F64? = none,
   party: Patch? = none,  // A chosen male and his admirers all wear the color of his patch.
 }
 
 pub data Scene {
   surfaces: List<Surface>,
-  actors: List<Actor>,
-  tags: List<Tag>,
+  actors: List<Actor> = [],
+  tags: List<Tag> = [],
   tracks: List<List<Step>> = List.filled(patch_count, List<Step>()),
   hearts: List<Heart> = [],
   nests: List<Point> = [],
   sight_lines: List<(Point, Point)> = [],
 }
 
-pub fn Actor.marked(take self, is_wanderer: Bool) -> Actor { Actor { ..self, is_wanderer } }
+// Every actor starts as this, standing at home.
+pub fn standing(
+  role: Role,
+  name: Str,
+  take plumes: List<Step>,
+  is_wanderer: Bool,
+  time: F64,
+) -> Actor {
+  // Each animal's clock is offset by where it stands, so that they don't all blink at once.
+  spot = role.home()
+  pose = poses.idle(time + spot.x)
+  Actor { role, name, plumes, is_wanderer, spot, faces_left: spot.x > 630.0, pose }
+}
+
+pub fn plumes_of(taste: Taste) -> List<Step> { taste.from_mother + taste.from_father }
+
+pub fn Actor.name_tag(self) -> Tag {
+  Tag { spot: @role.tag_spot(), name: @name, is_wanderer: @is_wanderer }
+}
 
 pub fn Actor.scale(self) -> F64 {
   if @role.sex() == :female { layout.female_scale_at(@spot) } else { layout.scale_at(@spot) }
@@ -80,84 +107,33 @@ pub fn Actor.fan(self) -> Fan {
 
 // The flock as it waits for the dancing to begin, and any of the pair who are still at the edge.
 pub fn waiting_scene(ground: Ground, time: F64, pair: Pair? = none) -> Scene {
-  males = List.filled_by(flock_size, place => {
-    male = ground.males[place]
-    standing_male(place, male.name, male.genes.dance, time).marked(male.is_wanderer())
-  })
-
-  females = List.filled_by(flock_size, place => {
-    female = ground.females[place]
-    standing_female(place, female.name, female.genes.taste, time).marked(female.is_wanderer())
-  })
-
-  var scene = Scene { surfaces: ground.surfaces, actors: males + females, tags: tags_of(ground) }
-  for sex in Sex.all {
-    if pair is some(visitors) and not ground.has_welcomed(sex) {
-      scene.add_waiting(visitors, sex, time)
+  var scene = Scene { surfaces: ground.surfaces }
+  for place, male in ground.males { scene.add_male(:member(:male(place)), male, time) }
+  for place, female in ground.females { scene.add_female(:member(:female(place)), female, time) }
+  if pair is some(visitors) {
+    if not ground.has_welcomed(:male) { scene.add_male(:waiting(:male), visitors.male(), time) }
+    if not ground.has_welcomed(:female) {
+      scene.add_female(:waiting(:female), visitors.female(), time)
     }
   }
 
   scene
 }
 
-fn Scene.add_waiting(edit self, pair: Pair, sex: Sex, time: F64) {
-  (role, name, genes) = (Role.waiting(sex), pair.name(sex), pair.genes())
-  plumes = if sex == :male {
-    genes.dance
-  } else {
-    genes.taste.from_mother + genes.taste.from_father
-  }
+fn Scene.add_male(edit self, role: Role, male: Male, time: F64) {
+  actor = standing(role, male.name, male.genes.dance, male.is_wanderer(), time)
 
-  @actors.push(standing(role, name, plumes, layout.waiting_spot(sex), time).marked(true))
-
-  tag = Tag { spot: role.tag_spot(), name, is_wanderer: true }
-  @tags.push(
-    if sex == :male { Tag { ..tag, dance: genes.dance } } else { Tag { ..tag, taste: genes.taste } }
-  )
+  // The flock's dances are listed beside the ground, so only one who's waiting wears his.
+  dance: List<Step> = if role is :waiting(_) { male.genes.dance } else { [] }
+  @tags.push(Tag { ..actor.name_tag(), berries: male.berries, dance })
+  @actors.push(actor)
 }
 
-fn tags_of(ground: Ground) -> List<Tag> {
-  var tags = List<Tag>()
-  for place, male in ground.males {
-    tags.push(Tag {
-      spot: layout.tag_spot(:male(place)),
-      name: male.name,
-      berries: male.berries,
-      is_wanderer: male.is_wanderer(),
-    })
-  }
-
-  for place, female in ground.females {
-    spot = layout.tag_spot(:female(place))
-    tags.push(Tag {
-      spot,
-      name: female.name,
-      berries: female.berries,
-      taste: female.genes.taste,
-      is_wanderer: female.is_wanderer(),
-    })
-  }
-
-  tags
-}
-
-pub fn standing_male(place: Place, name: Str, dance: [Step], time: F64) -> Actor {
-  standing(:member(:male(place)), name, dance, layout.male_spot(place), time)
-}
-
-pub fn standing_female(place: Place, name: Str, taste: Taste, time: F64) -> Actor {
-  standing(
-    :member(:female(place)),
-    name,
-    taste.from_mother + taste.from_father,
-    layout.female_spot(place),
-    time,
-  )
-}
-
-fn standing(role: Role, name: Str, plumes: [Step], spot: Point, time: F64) -> Actor {
-  // Each animal's clock is offset by where it stands, so that they don't all blink at once.
-  Actor { role, name, plumes, spot, faces_left: spot.x > 630.0, pose: poses.idle(time + spot.x) }
+fn Scene.add_female(edit self, role: Role, female: Female, time: F64) {
+  taste = female.genes.taste
+  actor = standing(role, female.name, plumes_of(taste), female.is_wanderer(), time)
+  @tags.push(Tag { ..actor.name_tag(), berries: female.berries, taste })
+  @actors.push(actor)
 }
 
 pub fn Scene.set_eating(edit self, who: Who, time: F64) {

@@ -11,7 +11,7 @@ import ./gathering { admirer_spots }
 import ./geometry { Point, ease }
 import ./layout
 import ./poses
-import ./scene { Actor, Heart, Scene, Tag, standing_female, standing_male }
+import ./scene { Actor, Heart, Scene, Tag, plumes_of, standing }
 
 // The males take their marks before the first step.
 pub const opening_beat = -1.5
@@ -92,8 +92,12 @@ pub fn Show.scene_at(self, beat: F64) -> Scene {
   var scene = Scene {
     surfaces: @spring.program.map(performance => performance.surface),
     tracks: @spring.program.map(performance => @marks_at(performance, beat)),
-    actors: Patch.all.map(patch => @dancer(patch, beat)),
-    tags: @tags(beat),
+  }
+
+  for patch in Patch.all {
+    male = @dancer(patch, beat)
+    scene.tags.push(@dancers_tag(male, patch, beat))
+    scene.actors.push(male)
   }
 
   for at, male in @onlookers {
@@ -107,47 +111,36 @@ pub fn Show.scene_at(self, beat: F64) -> Scene {
       celebrate(edit scene, female, nests_of(place, @spring), beat)
     }
 
+    scene.tags.push(@judges_tag(female, place, beat))
     scene.actors.push(female)
   }
 
   scene
 }
 
-fn Show.tags(self, beat: F64) -> List<Tag> {
-  var tags = List<Tag>()
-  for place, performance in @spring.program {
-    energy_left = performance.energy_after(@marks_at(performance, beat).size)
-    energy_share = F64(energy_left) / F64(performance.energy)
-    patch = Patch.all[place]
-    is_chosen = @act_at(beat) != :dancing and not @spring.admirers(patch).is_empty()
-    tags.push(Tag {
-      spot: layout.tag_spot(:male(place)),
-      name: performance.name,
-      is_wanderer: @spring.is_wanderer(:male, performance.name),
-      energy_share,
-      party: if is_chosen { patch } else { none },
-    })
+fn Show.dancers_tag(self, male: Actor, patch: Patch, beat: F64) -> Tag {
+  performance = @spring.dancer_on(patch)
+  energy_left = performance.energy_after(@marks_at(performance, beat).size)
+  is_chosen = @act_at(beat) != :dancing and not @spring.admirers(patch).is_empty()
+  Tag {
+    ..male.name_tag(),
+    energy_share: F64(energy_left) / F64(performance.energy),
+    party: if is_chosen { patch } else { none },
   }
+}
 
-  for place, verdict in @spring.verdicts {
-    (name, is_wanderer) = (verdict.name, @spring.is_wanderer(:female, verdict.name))
-    tags.push(
-      if @act_at(beat) == :dancing {
-        Tag { spot: layout.tag_spot(:female(place)), name, is_wanderer, taste: verdict.taste }
-      } else {
-        spot = @judge(place, beat).spot + Point(0.0, 24.0)
-        Tag { spot, name, is_wanderer, party: verdict.choice }
-      }
-    )
-  }
-
-  tags
+// Once she has chosen, her name goes with her.
+fn Show.judges_tag(self, female: Actor, place: Place, beat: F64) -> Tag {
+  verdict = @spring.verdicts[place]
+  if @act_at(beat) == :dancing { return Tag { ..female.name_tag(), taste: verdict.taste } }
+  Tag { ..female.name_tag(), spot: female.spot + Point(0.0, 24.0), party: verdict.choice }
 }
 
 fn Show.dancer(self, patch: Patch, beat: F64) -> Actor {
   performance = @spring.dancer_on(patch)
-  male = standing_male(Int(patch), performance.name, performance.dance, beat)
-    .marked(@spring.is_wanderer(:male, performance.name))
+  is_wanderer = @spring.is_wanderer(:male, performance.name)
+  male =
+    standing(:member(:male(Int(patch))), performance.name, performance.dance, is_wanderer, beat)
   if beat < 0.0 {
     return walk(male, layout.mark_spot(patch, 0.0), 1.0 - beat / opening_beat, beat)
   }
@@ -168,7 +161,8 @@ fn Show.dancer(self, patch: Patch, beat: F64) -> Actor {
 
 // The males in the wings walk off, so that no female who stands there seems to have chosen one.
 fn Show.onlooker(self, place: Place, male: Male, beat: F64) -> Actor? {
-  actor = standing_male(place, male.name, male.genes.dance, beat / 2.0).marked(male.is_wanderer())
+  actor =
+    standing(:member(:male(place)), male.name, male.genes.dance, male.is_wanderer(), beat / 2.0)
   exit = Point(
     if actor.spot.x < layout.width / 2.0 { -100.0 } else { layout.width + 100.0 },
     actor.spot.y,
@@ -182,8 +176,8 @@ fn Show.onlooker(self, place: Place, male: Male, beat: F64) -> Actor? {
 
 fn Show.judge(self, place: Place, beat: F64) -> Actor {
   verdict = @spring.verdicts[place]
-  female = standing_female(place, verdict.name, verdict.taste, beat / 2.0)
-    .marked(@spring.is_wanderer(:female, verdict.name))
+  (plumes, is_wanderer) = (plumes_of(verdict.taste), @spring.is_wanderer(:female, verdict.name))
+  female = standing(:member(:female(place)), verdict.name, plumes, is_wanderer, beat / 2.0)
   goal = @goals[place]
   match @act_at(beat) {
     :dancing => female
