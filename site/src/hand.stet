@@ -28,10 +28,9 @@ pub live hovered: Target? = if @position is some(position) and theater.playing i
   none
 }
 
-// Whoever will be carried if the press moves.
+// Whoever will be carried if the press moves. The flock's females keep their lookouts.
 pub live held: Role? = match @press?.target {
-  some(:animal(:male(place))) => Role.member(:male(place))
-  some(:waiting(sex)) => Role.waiting(sex)
+  some(:animal(role)) if role is not :member(:female(_)) => role
   else => none
 }
 
@@ -86,8 +85,8 @@ fn point_of(event: PointerEvent) -> Point { Point(event.x, event.y) * (layout.wi
 
 fn tap(target: Target) {
   match target {
-    :animal(who) => if keeper.ground.can_feed(who) { feed(who) }
-    :waiting(sex) => if keeper.pair is some(pair) { toasts.show(offer_line(pair, sex)) }
+    :animal(:member(who)) => if keeper.ground.can_feed(who) { feed(who) }
+    :animal(:waiting(sex)) => if keeper.pair is some(pair) { toasts.show(offer_line(pair, sex)) }
     :floor(patch) => keeper.resurface(patch, keeper.ground.surfaces[Int(patch)].next())
   }
 }

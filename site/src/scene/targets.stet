@@ -1,41 +1,37 @@
 // What's under the pointer while the flock is waiting.
-import ../rules/animals { Sex, Who }
+import ../rules/animals { Sex }
 import ../rules/ground { Ground }
-import ../rules/patches { Patch, Place, flock_size }
+import ../rules/patches { Patch, Place }
 import ../rules/wanderers { Pair }
 import ./geometry { Point }
 import ./layout
 import ./poses { Pose, resting_tail }
-import ./scene { Actor, waiting_scene }
+import ./scene { Actor, Role, waiting_scene }
 
-pub type Target = animal(Who) | waiting(Sex) | floor(Patch)
+pub type Target = animal(Role) | floor(Patch)
 
 pub fn target_at(point: Point, ground: Ground, pair: Pair? = none) -> Target? {
   actors = waiting_scene(ground, 0.0, pair: pair).actors
-  for actor in actors {
-    if actor.role is :waiting(sex)
-        and (is_on_head_or_tail(point, actor) or is_on_body(point, actor.spot, 56.0)) {
-      return Target.waiting(sex)
-    }
-  }
-
-  // A long tail may reach behind a neighbor's head.
-  touched = actors.filter(actor => is_on_head_or_tail(point, actor))
-  if touched.max_by(actor => actor.spot.y)?.role is some(:member(who)) { return Target.animal(who) }
-
-  for place in 0..flock_size {
-    if is_on_body(point, layout.male_spot(place), 6.0) { return Target.animal(:male(place)) }
-    if is_on_body(point, layout.female_spot(place), 70.0) { return Target.animal(:female(place)) }
+  touched = actors.filter(actor => is_on_body(point, actor) or is_on_head_or_tail(point, actor))
+  if touched.max_by(actor => precedence(point, actor)) is some(actor) {
+    return Target.animal(actor.role)
   }
 
   Target.floor(try Patch.all.first_where(patch => is_on_floor(point, patch)))
 }
 
+// Settles who has a point that's on two animals. One who's waiting comes first, since its tag is
+// painted over the crest of the female below. A head or a tail comes before the rough box around a
+// body. Then the one in front wins, since a long tail may reach behind a neighbor's head.
+fn precedence(point: Point, actor: Actor) -> (Bool, Bool, F64) {
+  (actor.role is :waiting(_), is_on_head_or_tail(point, actor), actor.spot.y)
+}
+
 // The place that an animal of this sex takes if it's put down here.
 pub fn landing_at(point: Point, ground: Ground, sex: Sex) -> Place? {
   match try target_at(point, ground) {
-    :animal(:male(place)) if sex == :male => place
-    :animal(:female(place)) if sex == :female => place
+    :animal(:member(:male(place))) if sex == :male => place
+    :animal(:member(:female(place))) if sex == :female => place
     :floor(patch) if sex == :male => Int(patch)
     else => none
   }
@@ -55,9 +51,15 @@ fn is_on_head_or_tail(point: Point, actor: Actor) -> Bool {
     and off_middle.cos() > (fan.spread / 2.0 + 0.3).cos()
 }
 
-fn is_on_body(point: Point, feet: Point, reach_below: F64) -> Bool {
-  offset = (point - feet) / layout.scale_at(feet)
-  offset.x.abs() < 56.0 and -100.0 < offset.y < reach_below
+fn is_on_body(point: Point, actor: Actor) -> Bool {
+  offset = (point - actor.spot) / layout.scale_at(actor.spot)
+  offset.x.abs() < 56.0 and -100.0 < offset.y < reach_below_feet(actor.role)
+}
+
+table reach_below_feet(role: Role) -> F64 {
+  :member(:male(_))   => 6.0   // Just his toes, since a press on the patch under him resurfaces it.
+  :member(:female(_)) => 70.0  // Her name and her phrases count as a part of her.
+  :waiting(_)         => 56.0  // So do a waiting wanderer's name and beads, which hang higher.
 }
 
 fn is_on_floor(point: Point, patch: Patch) -> Bool {

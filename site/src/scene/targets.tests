@@ -1,7 +1,8 @@
 import test_tabs { css, wait }
 import ../pages { ground_picture, letter_of, open_game }
+import ../rules/animals { Who }
 import ../rules/ground { Ground }
-import ../rules/helpers { game_on, like_minded_ground, pogo_pair, welcomed }
+import ../rules/helpers { game_on, like_minded_ground, pogo_pair, sample_ground, welcomed }
 
 // No two males who stand together have feathers of one color.
 fn ground_with_tails(feathers: Int) -> Ground {
@@ -25,9 +26,10 @@ test "wherever a feather, a crest or a throat is painted, the pointer is on its 
       if feather == "." and color is not "#e0455a" | "#f6ead6" | "#f8e6c4" { continue }
       found += 1
       is_owner = match target_at(Point(F64(x), F64(y)), game.ground) {
-        some(:animal(:male(place))) =>
+        some(:animal(:member(:male(place)))) =>
           feather == "." or feather == game.ground.males[place].genes.dance[0].letter()
-        some(:animal(:female(place))) => (F64(x) - layout.female_spot(place).x).abs() < 70.0
+        some(:animal(:member(:female(place)))) =>
+          (F64(x) - layout.female_spot(place).x).abs() < 70.0
         else => false
       }
 
@@ -48,7 +50,26 @@ test "no tail takes the pointer from the sides or the front of a patch" {
 test "the pointer finds a wanderer at the edge only while it's waiting there" {
   (sex, ground) = (each(Sex.all), ground_with_tails(48))
   body = layout.waiting_spot(sex) - Point(0.0, 35.0)
-  expect target_at(body, ground, pair: pogo_pair) == Target.waiting(sex)
+  expect target_at(body, ground, pair: pogo_pair) == Target.animal(:waiting(sex))
   expect target_at(body, ground) is none
   expect target_at(body, welcomed(ground, [Who(sex, 0)]), pair: pogo_pair) is none
+}
+
+test "an animal takes the pointer as far below its feet as its toes or its tag reach" {
+  (role, feet, reach) = each(
+    (Role.member(:male(1)), Point(380.0, 520.0), 6.0),
+    (Role.member(:female(3)), Point(536.0, 700.0), 70.0),
+    (Role.waiting(:male), Point(118.0, 542.0), 56.0),
+  )
+  found = [reach - 0.5, reach + 0.5].map(down => {
+    target_at(feet + Point(40.0, down), sample_ground(), pair: pogo_pair) == Target.animal(role)
+  })
+
+  expect found == [true, false]
+}
+
+test "a waiting wanderer's tag takes the pointer from the crest under it" {
+  crest = Point(110.0, 597.5)
+  expect target_at(crest, sample_ground()) == Target.animal(:member(:female(0)))
+  expect target_at(crest, sample_ground(), pair: pogo_pair) == Target.animal(:waiting(:male))
 }

@@ -13,8 +13,8 @@ pub view Hint() {
       "Drop the wanderer on the {sex.name} who is to step aside."
     } else {
       match hand.hovered {
-        some(:animal(who)) => "{animal_hint(who)}"
-        some(:waiting(sex)) => if keeper.pair is some(pair) { "{offer_line(pair, sex)}" }
+        some(:animal(:member(who))) => "{animal_hint(who)}"
+        some(:animal(:waiting(sex))) => if keeper.pair is some(pair) { "{offer_line(pair, sex)}" }
         some(:floor(patch)) => "{floor_hint(patch)}"
         none => "Click a dinosaur to feed it, or a patch to change it. Drag a male to move him."
       }

@@ -14,7 +14,7 @@ import ./words { listed, valley_name }
 
 // Pointing at a female on the ground picks out her phrases in every dance.
 live pointed_taste: Taste? = match hand.hovered {
-  some(:animal(:female(place))) => keeper.ground.females[place].genes.taste
+  some(:animal(:member(:female(place)))) => keeper.ground.females[place].genes.taste
   else => none
 }
 

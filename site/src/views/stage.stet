@@ -30,7 +30,7 @@ fn current_scene(time: F64) -> Scene {
     if landing_at(point, keeper.ground, role.sex()) is some(landing) {
       scene.show_sight_lines(Who(role.sex(), landing))
     }
-  } else if hand.hovered is some(:animal(who)) {
+  } else if hand.hovered is some(:animal(:member(who))) {
     scene.show_sight_lines(who)
   }
 
