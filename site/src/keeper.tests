@@ -11,14 +11,14 @@ import ./scene/layout
 with test_tabs
 
 // Elm chose Flint in this game, which was saved when the middle females gave ties to the Mound.
-const old_save: Str = embed "old_save.json"
+const mound_ties_save: Str = embed "mound_ties_save.json"
 
 // The game wrote this before a slab's energy and berries were checked. Its twelve springs have
 // every size of meal, every surface on every patch, and baskets that were emptied by either sex.
 const well_fed_save: Str = embed "well_fed_save.json"
 
 test "an old save opens, and its slab keeps the matches that were really made" {
-  tab = open_save(old_save)
+  tab = open_save(mound_ties_save)
   expect tab.count(css(".alert")) == 0 and tab.texts(css(".year")) == ["Spring 2"]
   expect tab.texts(css(".face dd small"))[0] == "Danced all 5 steps. Chosen by Alder and Elm."
   for label in ["Watch again", "Skip to the matches", "Females and tastes"] { tab.click(label) }
@@ -28,7 +28,7 @@ test "an old save opens, and its slab keeps the matches that were really made" {
 }
 
 test "a female in an old spring walks to the male whom she really chose" {
-  show = Show(1, json.decode<Game>(old_save).springs[0])
+  show = Show(1, json.decode<Game>(mound_ties_save).springs[0])
   elm = show.scene_at(show.closing_beat()).actors.first_where(actor => actor.name == "Elm")
     else panic("she isn't there")
   nearest = Patch.all.min_by(patch => {
@@ -40,10 +40,10 @@ test "a female in an old spring walks to the male whom she really chose" {
 }
 
 test "a new spring is saved on top of an old one, which stays as it was" {
-  tab = open_save(old_save)
+  tab = open_save(mound_ties_save)
   pass_a_spring(tab)
   stack = saved_game(tab).springs
-  expect stack.size == 2 and stack[0] == json.decode<Game>(old_save).springs[0]
+  expect stack.size == 2 and stack[0] == json.decode<Game>(mound_ties_save).springs[0]
   expect stack[0].verdicts[4].choice == :mound
 }
 
@@ -92,9 +92,9 @@ test "a tab that hasn't heard of an unreadable save doesn't write over it" {
 test "a yes doesn't replace a good save that another tab wrote while the question was open" {
   tab = open_save(unreadable_save)
   tab.click("Save this flock instead")
-  put_save(tab, old_save, is_heard: false)
+  put_save(tab, mound_ties_save, is_heard: false)
   tab.click("Replace it")
-  expect save_of(tab) == old_save
+  expect save_of(tab) == mound_ties_save
 }
 
 test "if there's no room to replace an unreadable save, neither flock is lost" {

@@ -53,9 +53,9 @@ pub fn paint_face(pen: Pen, year: Int, spring: Spring) {
   }
 }
 
-// A year of short tracks is magnified, so that its longest one nearly fills a patch.
-pub fn spiral_radius(longest_track: Int) -> F64 {
-  last_mark = spiral(F64(longest_track))
+// A year of short tracks is magnified, so that the longest, with any encore, nearly fills a patch.
+pub fn spiral_radius(most_marks: Int) -> F64 {
+  last_mark = spiral(F64(most_marks))
   track_radius / (last_mark.x.hypot(last_mark.y) + 0.16)
 }
 

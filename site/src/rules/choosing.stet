@@ -1,4 +1,8 @@
 // How a female picks her mate.
+//
+// "Nearest" means nearest in the picture, so the claims take their distances from
+// scene/layout.stet. The code uses none of it. It goes by `watched_from`, which is proved to agree
+// with the picture.
 import ../scene/layout { is_nearer }
 import ./animals { FemaleMeal }
 import ./dancing { Performance }

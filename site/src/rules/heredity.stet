@@ -65,8 +65,8 @@ pub spec fn is_inherited_dance(
 spec fn has_phrase_repeated(steps: [Step], original: [Step]) -> Bool {
   any to in 2..=original.size {
     any from in max(0, to - 4)..=to - 2 {
-      any encores in 1..=4 {
-        steps == within_limit(original[..to] + original[from..to].repeat(encores) + original[to..])
+      any repeats in 1..=4 {
+        steps == within_limit(original[..to] + original[from..to].repeat(repeats) + original[to..])
       }
     }
   }
@@ -114,11 +114,11 @@ fn repeat_some_phrase(dance: Dance, edit rng: Rng) -> Dance {
   repeat_phrase(dance, from, from + size, rng.between(1, 1 + dance.size / 16))
 }
 
-// The steps in `from..to` are danced again, `encores` times.
-fn repeat_phrase(dance: Dance, from: Int, to: Int, encores: Int) -> Dance {
-  require 0 <= from <= to <= dance.size, 1 <= encores <= 4
+// The steps in `from..to` are danced again, `repeats` times.
+fn repeat_phrase(dance: Dance, from: Int, to: Int, repeats: Int) -> Dance {
+  require 0 <= from <= to <= dance.size, 1 <= repeats <= 4
 
-  (dance[..to] + dance[from..to].repeat(encores) + dance[to..]).first_items(longest_dance)
+  (dance[..to] + dance[from..to].repeat(repeats) + dance[to..]).first_items(longest_dance)
 }
 
 // The first `cut` steps of one dance, and then the other from the step at `resume`.

@@ -23,7 +23,8 @@ pub type Lookout = west | middle | east
 pub Patch is Json
 pub Lookout is Json
 
-// The patches that are watched from here, in no particular order.
+// The patches that are watched from here, in no particular order. A saved choice is checked against
+// these, and not against `watched_from`, since early saves broke ties in another order.
 pub fn Lookout.view(self) -> [Patch; 3] {
   match self {
     :west => [:west_ring, :west_nook, :mound]
@@ -38,7 +39,8 @@ pub table lookout_at(place: Place) -> Lookout {
   else  => :east
 }
 
-// The patches that the female in this place watches, nearest first.
+// The patches that the female in this place watches, nearest first, which is how she breaks a tie.
+// That goes by her place, since the two who share the middle lookout are nearest different rings.
 pub table watched_from(place: Place) -> [Patch; 3] {
   0..=2 => [:west_ring, :west_nook, :mound]
   3     => [:west_ring, :east_ring, :mound]

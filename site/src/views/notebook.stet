@@ -5,23 +5,23 @@ import ./roster { FemaleRoster, MaleRoster }
 import ./scorecard { FemaleScores, MaleScores }
 import ./welcomes { Welcomes }
 
-table Sex | label: Str {
-  males   | "Males and dances"
-  females | "Females and tastes"
+table NotebookPage | label: Str {
+  males            | "Males and dances"
+  females          | "Females and tastes"
 }
 
 pub view Notebook() {
-  var open = Sex.males
+  var open = NotebookPage.males
 
   <aside class="notebook">
     <tabs.Tabs
       id="flock"
       aria-label="The flock"
-      items={Sex.all}
+      items={NotebookPage.all}
       selected={@open}
       on.select={@open = value}
     >
-      view label(sex) { {sex.label} }
+      view label(page) { {page.label} }
     </tabs.Tabs>
     <tabs.Panel id="flock">
       if theater.playing is some(playing) {

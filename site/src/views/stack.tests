@@ -16,12 +16,12 @@ const first_tracks: List<Text> = ["SBSBS", "HHH", "BBS", "HHHHH", "SBHSB"]
 fn face_picture(tab: BrowserTab) -> Picture { Picture(tab, css(".face canvas"), face_width) }
 
 // Reads the first places of each spiral off the picture, with a dot where there's no mark.
-fn tracks_on_face(tab: BrowserTab, longest: Int = 5, places: Int = 14) -> List<Text> {
+fn tracks_on_face(tab: BrowserTab, most_marks: Int = 5, places: Int = 14) -> List<Text> {
   face = face_picture(tab)
   Patch.all.map(
     patch => List
       .filled_by(places, step => {
-        offset = layout.spiral(F64(step)) * slab.spiral_radius(longest)
+        offset = layout.spiral(F64(step)) * slab.spiral_radius(most_marks)
         letter_of(face.color_at(slab.track_center(patch) + offset))
       })
       .join("")
@@ -30,11 +30,11 @@ fn tracks_on_face(tab: BrowserTab, longest: Int = 5, places: Int = 14) -> List<T
 
 // The same for each row, to one place past the longest. A row is 5 pixels of the screen high,
 // however wide the edge is shown.
-fn tracks_on_edge(tab: BrowserTab, year: Int, longest: Int = 5) -> List<Text> {
+fn tracks_on_edge(tab: BrowserTab, year: Int, most_marks: Int = 5) -> List<Text> {
   edge = Picture(tab, css("[aria-label='Slab {year}'] canvas"), edge_width)
   List.filled_by(5, row => {
     y = F64(6 + 5 * row) / edge.pixels_per_unit
-    cells = List.filled_by(longest + 1, at => Point(F64(213 - 4 * longest + 8 * at), y))
+    cells = List.filled_by(most_marks + 1, at => Point(F64(213 - 4 * most_marks + 8 * at), y))
     cells.map(cell => letter_of(edge.color_at(cell))).join("")
   })
 }
@@ -194,8 +194,8 @@ test "a slab has the encore's marks after the dance's, even after the longest" {
   pass_a_spring(tab)
   expected =
     [marks, "SSSS", "SSSS", "SSSS", "SSSS"].map(it => it.pad_end(marks.size + 1, fill: '.'))
-  expect tracks_on_face(tab, longest: marks.size, places: marks.size + 1) == expected
-  expect tracks_on_edge(tab, 1, longest: marks.size) == expected
+  expect tracks_on_face(tab, most_marks: marks.size, places: marks.size + 1) == expected
+  expect tracks_on_edge(tab, 1, most_marks: marks.size) == expected
 }
 
 test "the link under the ground opens the slab that it names, in a replay too" {
