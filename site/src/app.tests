@@ -1,5 +1,8 @@
 import test_tabs { css, open_tab }
-import ./pages { beads, ground_color, open_game, open_sample, open_save, pass_a_spring, save_of }
+import ./pages {
+  beads, drag, ground_color, open_game, open_sample, open_save, order, pass_a_spring, save_of,
+}
+import ./rules/game { Game }
 import ./rules/helpers { sample_game }
 
 with test_tabs
@@ -10,6 +13,20 @@ test "a new ground has five patches of earth" {
   for (x, y) in [(730.0, 352.0), (502.0, 512.0), (698.0, 512.0), (296.0, 332.0), (902.0, 332.0)] {
     expect ground_color(tab, x, y) == "#a9825a"
   }
+}
+
+test "the first spring in README.md can be played as it says, with any wild flock" {
+  set_time_limit(120s)
+  tab = open_game(Game(each(1, 2, 3)))
+  drag(tab, [(605.0, 320.0)])
+  expect tab.is_visible("19 berries in the basket")
+  drag(tab, [(700.0, 360.0)])
+  expect tab.value("Surface of The Mound") == "sand"
+  drag(tab, [(395.0, 235.0), (380.0, 490.0)])
+  expect order(tab) == "Ash Flint Cinder Dash Ember Basalt Gravel Hob"
+  pass_a_spring(tab)
+  expect tab.texts(css(".year")) == ["Spring 2"] and tab.count(css(".offer")) == 2
+  expect tab.texts(css(".face h3")) == ["Slab 1"]
 }
 
 test "a new flock replaces the old one only if that's confirmed" {
