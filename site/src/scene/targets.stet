@@ -20,9 +20,9 @@ pub fn target_at(point: Point, ground: Ground, pair: Pair? = none) -> Target? {
   Target.floor(try Patch.all.first_where(patch => is_on_floor(point, patch)))
 }
 
-// Settles who has a point that's on two animals. One who's waiting comes first, since its tag is
-// painted over the crest of the female below. A head or a tail comes before the rough box around a
-// body. Then the one in front wins, since a long tail may reach behind a neighbor's head.
+// Settles who has a point that's on two animals. One who's waiting comes first, since its beads
+// hang into the room that's left around a female's head. A head or a tail comes before the rough
+// box around a body. Then the one in front wins, since a tail may reach behind a neighbor's head.
 fn precedence(point: Point, actor: Actor) -> (Bool, Bool, F64) {
   (actor.role is :waiting(_), is_on_head_or_tail(point, actor), actor.spot.y)
 }

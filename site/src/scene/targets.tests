@@ -68,8 +68,8 @@ test "an animal takes the pointer as far below its feet as its toes or its tag r
   expect found == [true, false]
 }
 
-test "a waiting wanderer's tag takes the pointer from the crest under it" {
-  crest = Point(110.0, 597.5)
-  expect target_at(crest, sample_ground()) == Target.animal(:member(:female(0)))
-  expect target_at(crest, sample_ground(), pair: pogo_pair) == Target.animal(:waiting(:male))
+test "a waiting wanderer's beads take the pointer from the female just under them" {
+  beads = Point(110.0, 597.5)
+  expect target_at(beads, sample_ground()) == Target.animal(:member(:female(0)))
+  expect target_at(beads, sample_ground(), pair: pogo_pair) == Target.animal(:waiting(:male))
 }
