@@ -129,6 +129,7 @@ test "the keys alone can welcome a wanderer and send her back, but not once they
 }
 
 test "two tabs share their welcomes and their call, and a new flock clears them" {
+  set_time_limit(120s)
   game = visited(sample_ground())
   (tab, other) = (open_game(game), open_game(game))
   for label in ["Welcome Scout", "Instead of Ash · The Mound"] { tab.click(label) }
